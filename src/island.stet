@@ -1,0 +1,103 @@
+// What really grows on the island, and where each plant came from. A plant can only appear by
+// `arrive` or `spread`.
+import ./grid { Spot }
+import ./species { Carrier, Salt, Soil, Species }
+import ./terrain { Terrain }
+
+// A seed that was carried to a spot. Its `source` is where on the island it was picked up, if it
+// didn't come from overseas. `year` is that of the summer before it sprouts.
+pub data Seed { species: Species, carrier: Carrier, spot: Spot, year: Int, source: Spot? = none }
+
+// A colony is all the plants that descend from one arrival. It's known by that arrival's position
+// in `Island.arrivals`.
+pub type Colony = Size
+
+// `arrivals` has each carried seed that took root, the oldest first. A spot has at most one plant,
+// and `plants` holds its colony.
+pub type Island {
+  pub readonly terrain: Terrain,
+  pub readonly soils: List<Soil>,
+  pub readonly plants: List<Colony?>,
+  pub readonly arrivals: List<Seed>,
+} where soils.size == grid.spot_count and plants.size == grid.spot_count
+  // Every plant belongs to a recorded arrival, and stands on land that suits its species.
+  claim every spot in 0..grid.spot_count {
+    if @plants[spot] is some(colony) {
+      colony < @arrivals.size
+        and @terrain.is_land(spot)
+        and @arrivals[colony].species.can_grow(@soils[spot], @terrain.salt(spot))
+    }
+  }
+
+pub fn Island.new(take terrain: Terrain) -> Island {
+  claim result.arrivals.is_empty()
+
+  soils: List<Soil> = List.filled_by(grid.spot_count, spot => terrain.ground(spot).first_soil)
+  Island { terrain, soils, plants: List<Colony?>.filled(grid.spot_count, none), arrivals: [] }
+}
+
+pub fn Island.salt(self, spot: Spot) -> Salt { @terrain.salt(spot) }
+
+pub fn Island.species_at(self, spot: Spot) -> Species? { @arrivals[try @plants[spot]].species }
+
+// Whether the plant on this spot descends from a seed that came by boots.
+pub fn Island.is_her_doing(self, spot: Spot) -> Bool {
+  @plants[spot] is some(colony) and @arrivals[colony].carrier == :boots
+}
+
+pub fn Island.has_room_for(self, species: Species, spot: Spot) -> Bool {
+  @terrain.is_land(spot) and @plants[spot] is none and species.can_grow(@soils[spot], @salt(spot))
+}
+
+// A seed that takes root is recorded, and founds a colony. Any other leaves no trace.
+pub fn Island.arrive(edit self, seed: Seed) {
+  claim if (old self).has_room_for(seed.species, seed.spot) {
+    @arrivals == old @arrivals + [seed] and @plants[seed.spot] == (old @arrivals).size
+  } else {
+    identical(self, old self)
+  }
+
+  claim every spot in 0..grid.spot_count {
+    if spot != seed.spot { @plants[spot] == (old @plants)[spot] }
+  }
+
+  if not @has_room_for(seed.species, seed.spot) { return }
+  @plants[seed.spot] = @arrivals.size
+  @arrivals.push(seed)
+}
+
+// The plant on `from`, if there is one, seeds another spot. Its child is of the same colony.
+pub fn Island.spread(edit self, from: Spot, to: Spot) {
+  claim @arrivals == old @arrivals
+  claim if (old self).species_at(from) is some(species) and (old self).has_room_for(species, to) {
+    @plants[to] == (old @plants)[from]
+  } else {
+    identical(self, old self)
+  }
+
+  claim every spot in 0..grid.spot_count {
+    if spot != to { @plants[spot] == (old @plants)[spot] }
+  }
+
+  if @species_at(from) is some(species) and @has_room_for(species, to) {
+    @plants[to] = @plants[from]
+  }
+}
+
+// Adds to the soil. A pioneer that needs poor ground dies once it's too rich.
+pub fn Island.enrich(edit self, spot: Spot) {
+  claim @arrivals == old @arrivals
+
+  richer = Soil.of(@soils[spot] + 1) else return
+  if @species_at(spot) is some(species) and not species.can_grow(richer, @salt(spot)) {
+    @plants[spot] = none
+  }
+
+  @soils[spot] = richer
+}
+
+pub fn Island.wither(edit self, spot: Spot) {
+  claim @arrivals == old @arrivals
+
+  @plants[spot] = none
+}
