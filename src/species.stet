@@ -15,15 +15,15 @@ pub type Carrier = waves | wind | birds | boots
 // chance that a seed sticks to a boot that treads on it.
 pub table Species | title: Str | letter: Str | carrier: Carrier | soil: (Soil, Soil)
     | salt: (Salt, Salt) | spread: Percent | cling: Percent {
-  sea_rocket   | "sea rocket"   | "R" | :waves | (1, 2) | (2, 3) | 35 | 50
-  sandwort     | "sandwort"     | "S" | :waves | (1, 4) | (2, 3) | 25 | 50
-  lyme_grass   | "lyme grass"   | "L" | :waves | (2, 9) | (1, 3) | 30 | 80
-  moss         | "moss"         | "M" | :wind  | (0, 2) | (0, 1) | 20 | 40
-  cottongrass  | "cottongrass"  | "C" | :wind  | (1, 4) | (0, 1) | 20 | 80
-  willow       | "willow"       | "W" | :wind  | (2, 9) | (0, 1) | 15 | 30
-  scurvy_grass | "scurvy grass" | "V" | :birds | (2, 9) | (2, 3) | 35 | 60
-  meadow_grass | "meadow grass" | "G" | :birds | (3, 9) | (0, 2) | 45 | 90
-  plantain     | "plantain"     | "P" | :boots | (1, 9) | (0, 1) | 35 | 90
+  sea_rocket   | "sea rocket"   | "R" | :waves | (1, 2) | (2, 3) | 45 | 50
+  sandwort     | "sandwort"     | "S" | :waves | (1, 6) | (2, 3) | 35 | 50
+  lyme_grass   | "lyme grass"   | "L" | :waves | (2, 9) | (1, 3) | 40 | 80
+  moss         | "moss"         | "M" | :wind  | (0, 3) | (0, 1) | 30 | 40
+  cottongrass  | "cottongrass"  | "C" | :wind  | (1, 6) | (0, 1) | 25 | 80
+  willow       | "willow"       | "W" | :wind  | (2, 9) | (0, 1) | 30 | 30
+  scurvy_grass | "scurvy grass" | "V" | :birds | (2, 9) | (2, 3) | 40 | 60
+  meadow_grass | "meadow grass" | "G" | :birds | (3, 9) | (0, 2) | 55 | 90
+  plantain     | "plantain"     | "P" | :boots | (1, 9) | (0, 1) | 45 | 90
 }
 
 pub fn Species.can_grow(self, soil: Soil, salt: Salt) -> Bool {

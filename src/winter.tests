@@ -1,0 +1,58 @@
+fn planted(island: Island) -> List<Spot> {
+  grid.spots_where(spot => island.plants[spot] is not none)
+}
+
+test "a plant has stood there, or is a child of its neighbor, or has just arrived on that spot" {
+  island_number = each(0..10)
+  var island = untouched(island_number, 0)
+  for year in 0..12 {
+    before = copy island
+    pass(edit island, Weather { island_number, year }, [])
+    for spot in planted(island) {
+      colony = island.plants[spot] else panic("it's planted")
+      if colony >= before.arrivals.size {
+        expect island.arrivals[colony].spot == spot and island.arrivals[colony].year == year
+      } else {
+        expect (grid.neighbors(spot) + [spot]).any(parent => before.plants[parent] == colony)
+      }
+    }
+  }
+}
+
+test "waves reach only the shore, birds only their ledges, and neither brings plantain" {
+  island = untouched(each(0..10), 12)
+  for seed in island.arrivals {
+    expect seed.carrier == seed.species.carrier and seed.species != :plantain
+    if seed.carrier == :waves { expect island.terrain.is_shore(seed.spot) }
+    if seed.carrier == :birds {
+      expect is_near_ledges(island.terrain, seed.spot) and seed.year >= first_gull_year
+    }
+  }
+
+  expect Set.of(island.arrivals.map(seed => seed.carrier)).size == 3
+}
+
+test "plants spread and enrich the soil, and never make it poorer" {
+  island_number = each(0..10)
+  (young, older) = (untouched(island_number, 3), untouched(island_number, 10))
+  expect planted(older).size > 3 * planted(young).size
+  expect grid.spots_where(spot => older.soils[spot] < young.soils[spot]).is_empty()
+  expect planted(older).any(spot => {
+    older.terrain.ground(spot) == :ash and older.soils[spot] > young.soils[spot]
+  })
+}
+
+test "a dropped seed that can't grow changes nothing, and one that can is hers" {
+  var island = untouched(1, 3)
+  spot = grid.spots_where(each => island.has_room_for(:plantain, each))[0]
+  pass(edit island, Weather { island_number: 1, year: 3 }, [
+    Seed { species: :sea_rocket, carrier: :boots, spot, year: 3 },
+  ])
+  expect island == untouched(1, 4)
+
+  island = untouched(1, 3)
+  pass(edit island, Weather { island_number: 1, year: 3 }, [
+    Seed { species: :plantain, carrier: :boots, spot, year: 3 },
+  ])
+  expect grid.spots_where(each => island.is_her_doing(each)) == [spot]
+}
