@@ -1,0 +1,31 @@
+// What the botanist last saw at each spot. It doesn't follow the island, so it goes out of date.
+import ./grid { Spot }
+import ./island { Island }
+import ./species { Salt, Soil, Species }
+
+pub data Entry { year: Int, soil: Soil, salt: Salt, plant: Species? }
+
+// What she finds when she stands on a spot.
+pub fn look(island: Island, spot: Spot, year: Int) -> Entry {
+  Entry { year, soil: island.soils[spot], salt: island.salt(spot), plant: island.species_at(spot) }
+}
+
+pub type Notebook { pub readonly entries: List<Entry?> } where entries.size == grid.spot_count
+
+pub fn Notebook.new() -> Notebook {
+  Notebook { entries: List<Entry?>.filled(grid.spot_count, none) }
+}
+
+pub fn Notebook.plant_at(self, spot: Spot) -> Species? { (try @entries[spot]).plant }
+
+pub fn Notebook.write(edit self, spot: Spot, entry: Entry) { @entries[spot] = entry }
+
+test "a second visit replaces the entry, even with bare ground" {
+  var notebook = Notebook.new()
+  notebook.write(5, Entry { year: 2, soil: 1, salt: 0, plant: :moss })
+  expect notebook.plant_at(5) == :moss and notebook.entries[6] is none
+
+  bare = Entry { year: 4, soil: 4, salt: 0, plant: none }
+  notebook.write(5, bare)
+  expect notebook.plant_at(5) is none and notebook.entries[5] == bare
+}
