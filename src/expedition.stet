@@ -1,0 +1,202 @@
+// The game: a botanist's summers on one island. The island itself is private until the end, so the
+// screen can only show what she knows.
+import random
+import ./boots { Boots }
+import ./grid { Direction, Spot }
+import ./island { Island, Seed }
+import ./notebook { Notebook, look }
+import ./species { Species }
+import ./terrain { Ground, Terrain }
+import ./winter { Weather }
+
+// Years are counted from the eruption. The final map is drawn late enough for the last summer's
+// seeds to have spread.
+pub const first_year = 2
+pub const last_year = 9
+pub const final_map_year = 12
+
+pub const days_per_summer = 3
+pub const minutes_per_day = 8 * 60
+pub const minutes_per_summer = days_per_summer * minutes_per_day
+pub const minutes_to_clean = 60
+
+pub type Minutes = Int where 0 <= it <= minutes_per_summer
+
+// Returns none for ground that can't be walked on.
+pub table minutes_to_enter(ground: Ground) -> Minutes? {
+  :sea                        => none
+  :sand or :ash               => 20
+  :lava or :crater or :ledges => 40
+}
+
+// How many steps away she can make out something green.
+table sight_from(ground: Ground) -> Int {
+  :crater => 8
+  else    => 3
+}
+
+pub type Place = on_boat | ashore(Spot) | retired
+
+pub type Refusal = wrong_place | water | too_late | already_clean
+
+// How a spot compares with what the notebook had for it.
+pub type Finding = bare | gone(Species) | known(Species) | new_plant(Species) | new_species(Species)
+
+// A plant that she wrote down as new. Only at the end does she learn whether it was her own doing.
+pub data Record { species: Species, is_her_doing: Bool }
+
+pub type Expedition {
+  pub readonly island_number: Int,
+  pub readonly year: Int,
+  pub readonly place: Place = :on_boat,
+  pub readonly minutes_left: Minutes = minutes_per_summer,
+  pub readonly boots: Boots,
+  pub readonly notebook: Notebook,
+  // Where she has seen something green from a distance this summer.
+  pub readonly glimpses: Set<Spot> = Set(),
+  island: Island,
+  // Every seed that has fallen from her boots, in any year.
+  dropped: List<Seed> = [],
+  records: List<Record> = [],
+  rng: random.Rng,
+}
+  // What fell from her boots is put down to her, and nothing else is.
+  claim every seed in @dropped { seed.carrier == :boots }
+  claim every seed in @island.arrivals {
+    if seed.carrier == :boots { @dropped.has(seed) }
+  }
+
+  // Only the entry for the spot that she stands on can change, and it then says what's there.
+  claim every method {
+    every spot in 0..grid.spot_count {
+      @notebook.entries[spot] == (old @notebook).entries[spot] or @place == :ashore(spot)
+    }
+  }
+  claim if @place is :ashore(spot) { @notebook.entries[spot] == look(@island, spot, @year) }
+
+  // She only gets more time in a new year.
+  claim every method { @minutes_left <= old @minutes_left or @year > old @year }
+
+pub fn Expedition.new(island_number: Int) -> Expedition {
+  var rng = random.stream(island_number, -1)  // The weather's streams start at 0.
+  island = winter.untouched(island_number, first_year)
+  boots = Boots.from_mainland(edit rng)
+  glimpses = seen_from_boat(island)
+  Expedition {
+    island_number,
+    year: first_year,
+    boots,
+    notebook: Notebook.new(),
+    glimpses,
+    island,
+    rng,
+  }
+}
+
+// She has this from aerial photographs.
+pub fn Expedition.ground(self, spot: Spot) -> Ground { @island.terrain.ground(spot) }
+
+pub fn Expedition.landing(self, side: Direction) -> Spot { @island.terrain.landing(side) }
+
+pub fn Expedition.record_count(self) -> Size { @records.size }
+
+pub fn Expedition.has_recorded(self, species: Species) -> Bool {
+  @records.any(record => record.species == species)
+}
+
+pub fn Expedition.land(edit self, side: Direction) -> Finding {
+  claim fails == (old @place is not :on_boat)
+
+  if @place is not :on_boat { fail Refusal.wrong_place }
+  @visit(@landing(side))
+}
+
+pub fn Expedition.walk(edit self, direction: Direction) -> Finding {
+  claim if fails { identical(self, old self) } else { @minutes_left < old @minutes_left }
+  claim if (old @boots).suspects.is_empty() { @dropped == old @dropped }
+
+  :ashore(here) = @place else fail Refusal.wrong_place
+  next = grid.beside(here, direction) else fail Refusal.water
+  minutes = minutes_to_enter(@ground(next)) else fail Refusal.water
+  if minutes > @minutes_left { fail Refusal.too_late }
+
+  @minutes_left -= minutes
+  @dropped.append(@boots.shed(next, @year, edit @rng))
+  @visit(next)
+}
+
+// Returns how many seeds came off.
+pub fn Expedition.clean_boots(edit self) -> Size {
+  claim succeeds
+    == (old @place is :ashore(_)
+      and not (old @boots).suspects.is_empty()
+      and old @minutes_left >= minutes_to_clean)
+  claim if fails {
+    identical(self, old self)
+  } else {
+    @boots.is_seedless() and @minutes_left < old @minutes_left and @dropped == old @dropped
+  }
+
+  if @place is not :ashore(_) { fail Refusal.wrong_place }
+  if @boots.suspects.is_empty() { fail Refusal.already_clean }
+  if minutes_to_clean > @minutes_left { fail Refusal.too_late }
+
+  @minutes_left -= minutes_to_clean
+  @boots.clean()
+}
+
+// The boat fetches her from wherever she is. It's back in a year, unless this was her last summer.
+pub fn Expedition.sail_home(edit self) {
+  if @place is not :ashore(_) { fail Refusal.wrong_place }
+
+  is_last = @year == last_year
+  @place = if is_last { :retired } else { :on_boat }
+  next_year = if is_last { final_map_year } else { @year + 1 }
+  for year in @year..next_year {
+    weather = Weather { island_number: @island_number, year }
+    winter.pass(edit @island, weather, @dropped.filter(seed => seed.year == year))
+  }
+
+  @year = next_year
+  @minutes_left = minutes_per_summer
+  @boots = Boots.from_mainland(edit @rng)
+  @glimpses = seen_from_boat(@island)
+}
+
+fn Expedition.visit(edit self, spot: Spot) -> Finding {
+  finding = @finding_at(spot)
+  if finding is :new_plant(species) | :new_species(species) {
+    @records.push(Record { species, is_her_doing: @island.is_her_doing(spot) })
+  }
+
+  @place = :ashore(spot)
+  @notebook.write(spot, look(@island, spot, @year))
+  @glimpses.extend(seen_from(@island, spot))
+  if @island.species_at(spot) is some(species) { @boots.tread_on(species, spot, edit @rng) }
+  finding
+}
+
+fn Expedition.finding_at(self, spot: Spot) -> Finding {
+  match (@notebook.plant_at(spot), @island.species_at(spot)) {
+    (none, none) => :bare
+    (some(noted), none) => :gone(noted)
+    (noted, some(growing)) if noted == growing => :known(growing)
+    (_, some(growing)) => if @has_recorded(growing) {
+      :new_plant(growing)
+    } else {
+      :new_species(growing)
+    }
+  }
+}
+
+fn seen_from(island: Island, here: Spot) -> List<Spot> {
+  sight = sight_from(island.terrain.ground(here))
+  grid.spots_where(spot => island.plants[spot] is not none and grid.distance(here, spot) <= sight)
+}
+
+// The boat circles the island before she lands.
+fn seen_from_boat(island: Island) -> Set<Spot> {
+  Set.of(
+    grid.spots_where(spot => island.plants[spot] is not none and island.terrain.is_shore(spot))
+  )
+}

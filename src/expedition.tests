@@ -1,0 +1,139 @@
+fn landed(island_number: Int, side: Direction) -> Expedition {
+  var trip = Expedition.new(island_number)
+  _ = trip.land(side) catch _ { panic("she starts on the boat") }
+  trip
+}
+
+fn Expedition.here(self) -> Spot {
+  :ashore(spot) = @place else panic("she's ashore")
+  spot
+}
+
+// Walks at random until the summer's time has run out. If she's careful, she cleans her boots
+// before any step that could drop a seed.
+fn Expedition.wander(edit self, edit rng: random.Rng, is_careful: Bool) {
+  while @minutes_left >= minutes_to_clean {
+    if is_careful and not @boots.suspects.is_empty() {
+      _ = @clean_boots()
+    } else {
+      direction = Direction.all[rng.below(4)]
+      for _ in 0..3 {
+        if is_careful and not @boots.suspects.is_empty() { break }
+        _ = @walk(direction) catch :water | :too_late { break }
+      }
+    }
+  }
+}
+
+fn whole_game(island_number: Int, is_careful: Bool) -> Expedition {
+  var trip = Expedition.new(island_number), rng = random.new(island_number)
+  while trip.place is :on_boat {
+    _ = trip.land(Direction.all[rng.below(4)])
+    trip.wander(edit rng, is_careful)
+    trip.sail_home()
+  }
+
+  trip
+}
+
+test "ash takes 20 minutes, lava 40 and cleaning 60" {
+  var trip = landed(1, :west)
+  _ = trip.walk(:east)
+  _ = trip.walk(:east)
+  expect trip.ground(trip.here()) == :ash and trip.minutes_left == 1400
+  _ = trip.clean_boots()
+  expect trip.minutes_left == 1340
+  expect trip.clean_boots() fails :already_clean
+
+  trip = landed(1, :east)
+  _ = trip.walk(:west)
+  expect trip.ground(trip.here()) == :lava and trip.minutes_left == 1400
+}
+
+test "she can't walk into the sea, or outside a summer" {
+  side = each(Direction.all)
+  var trip = landed(1, side)
+  expect trip.walk(side) fails :water
+  expect trip.land(side) fails :wrong_place
+  trip.sail_home()
+  expect trip.walk(side) fails :wrong_place
+  expect trip.sail_home() fails :wrong_place
+}
+
+test "a summer has time for 72 easy steps, and no more" {
+  var trip = landed(1, :west)
+  for _ in 0..36 {
+    _ = trip.walk(:east)
+    _ = trip.walk(:west)
+  }
+
+  expect trip.walk(:east) fails :too_late
+  expect trip.clean_boots() fails :too_late
+}
+
+test "the notebook goes out of date, until she stands there again" {
+  var trip = landed(1, :west)
+  spot = trip.here()
+  trip.sail_home()
+  trip.island.wither(spot)
+  trip.island.arrive(Seed { species: :sea_rocket, carrier: :waves, spot, year: 2 })
+  _ = trip.land(:east)
+  expect trip.notebook.entries[spot]?.year == 2 and trip.notebook.plant_at(spot) is none
+
+  trip.sail_home()
+  expect trip.land(:west) == :new_species(:sea_rocket)
+  expect trip.notebook.plant_at(spot) == :sea_rocket and trip.boots.suspects.has(:sea_rocket)
+
+  // The same plant isn't a second record.
+  records = trip.record_count()
+  _ = trip.walk(:east)
+  expect trip.walk(:west) == :known(:sea_rocket) and trip.record_count() == records
+
+  trip.sail_home()
+  trip.island.wither(spot)
+  expect trip.land(:west) == :gone(:sea_rocket) and trip.notebook.plant_at(spot) is none
+}
+
+test "she glimpses the shore from the boat, and three steps around her on foot" {
+  var trip = landed(2, :west)
+  for _ in 0..5 {
+    trip.sail_home()
+    _ = trip.land(:west)
+  }
+
+  expected = grid.spots_where(spot => {
+    is_in_sight = trip.island.terrain.is_shore(spot) or grid.distance(spot, trip.here()) <= 3
+    is_in_sight and trip.island.plants[spot] is not none
+  })
+
+  expect trip.glimpses == Set.of(expected) and not expected.is_empty()
+}
+
+test "a botanist who always cleans her boots leaves the island as it would have been" {
+  island_number = each(0..10)
+  trip = whole_game(island_number, is_careful: true)
+  expect trip.place is :retired and trip.dropped.is_empty() and trip.record_count() > 0
+  expect trip.island == winter.untouched(island_number, final_map_year)
+}
+
+test "a careless one changes it, but only once a seed of hers has taken root" {
+  island_number = each(0..10)
+  var trip = Expedition.new(island_number), rng = random.new(island_number)
+  while trip.place is :on_boat {
+    _ = trip.land(Direction.all[rng.below(4)])
+    trip.wander(edit rng, is_careful: false)
+    (year, before) = (trip.year, copy trip.island)
+    first_to_root = trip.dropped
+      .first_where(seed => {
+        seed.year == year and before.has_room_for(seed.species, seed.spot)
+      })
+      .map(seed => seed)
+    trip.sail_home()
+
+    if first_to_root is some(seed) { expect trip.island.arrivals[before.arrivals.size] == seed }
+    has_rooted = trip.island.arrivals.any(seed => seed.carrier == :boots)
+    expect has_rooted == (trip.island != winter.untouched(island_number, trip.year))
+  }
+
+  expect trip.island.arrivals.any(seed => seed.carrier == :boots)
+}
