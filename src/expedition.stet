@@ -7,6 +7,7 @@ import ./island { Island, Seed }
 import ./notebook { Notebook, look }
 import ./species { Species }
 import ./terrain { Ground, Terrain }
+import ./verdict { Record, Verdict }
 import ./winter { Weather }
 
 // Years are counted from the eruption. The final map is drawn late enough for the last summer's
@@ -41,9 +42,6 @@ pub type Refusal = wrong_place | water | too_late | already_clean
 
 // How a spot compares with what the notebook had for it.
 pub type Finding = bare | gone(Species) | known(Species) | new_plant(Species) | new_species(Species)
-
-// A plant that she wrote down as new. Only at the end does she learn whether it was her own doing.
-pub data Record { species: Species, is_her_doing: Bool }
 
 pub type Expedition {
   pub readonly island_number: Int,
@@ -161,6 +159,15 @@ pub fn Expedition.sail_home(edit self) {
   @minutes_left = minutes_per_summer
   @boots = Boots.from_mainland(edit @rng)
   @glimpses = seen_from_boat(@island)
+}
+
+// The truth comes out only once she has retired.
+pub fn Expedition.verdict(self) -> Verdict? {
+  claim (result is not none) == (@place is :retired)
+
+  if @place is not :retired { return none }
+  untouched = winter.untouched(@island_number, final_map_year)
+  Verdict.new(@island, untouched, @records, @dropped.size)
 }
 
 fn Expedition.visit(edit self, spot: Spot) -> Finding {

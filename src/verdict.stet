@@ -1,0 +1,74 @@
+// The final map: which colonies the botanist caused, and what her survey was worth.
+import ./grid { Spot }
+import ./island { Colony, Island, Seed }
+import ./species { Species }
+
+pub const points_per_species = 5
+pub const penalty_per_plant = 2
+
+// A plant that she wrote down as new. Only at the end does she learn whether it was her own doing.
+pub data Record { species: Species, is_her_doing: Bool }
+
+// A colony that she founded. It may have died out since, and then it has no plants.
+pub data Blame { colony: Colony, founder: Seed, plants: Size }
+
+// `untouched` is the island as it would be if she had never come.
+pub data Verdict {
+  island: Island,
+  untouched: Island,
+  blames: List<Blame>,
+  records: List<Record>,
+  seeds_dropped: Size,
+}
+
+pub fn Verdict.new(
+  take island: Island,
+  take untouched: Island,
+  take records: List<Record>,
+  seeds_dropped: Size,
+) -> Verdict {
+  blames = blames_on(island)
+  Verdict { island, untouched, blames, records, seeds_dropped }
+}
+
+// Her colonies, the oldest first.
+fn blames_on(island: Island) -> List<Blame> {
+  // Each colony that came by boots is listed once, with all of its plants, and no other is.
+  claim every colony, founder in island.arrivals {
+    result.count(blame => blame.colony == colony) == if founder.carrier == :boots { 1 } else { 0 }
+  }
+
+  claim every blame in result {
+    blame.colony < island.arrivals.size
+      and blame.founder == island.arrivals[blame.colony]
+      and blame.plants == island.plants.count(plant => plant == blame.colony)
+  }
+
+  var blames = List<Blame>()
+  for colony, founder in island.arrivals {
+    if founder.carrier == :boots {
+      blames.push(Blame { colony, founder, plants: island.plants.count(plant => plant == colony) })
+    }
+  }
+
+  blames
+}
+
+pub fn Verdict.all_plants(self) -> Size { @island.plants.count(plant => plant is not none) }
+
+pub fn Verdict.her_plants(self) -> Int { @blames.sum(blame => blame.plants) }
+
+pub fn Verdict.wild_records(self) -> Size { @records.count(record => not record.is_her_doing) }
+
+pub fn Verdict.wild_species(self) -> Size {
+  Species.all.count(species => @records.has(Record { species, is_her_doing: false }))
+}
+
+// Whether something else would grow here, or nothing, if she had never come.
+pub fn Verdict.is_changed(self, spot: Spot) -> Bool {
+  @island.species_at(spot) != @untouched.species_at(spot)
+}
+
+pub fn Verdict.score(self) -> Int {
+  @wild_records() + points_per_species * @wild_species() - penalty_per_plant * @her_plants()
+}
