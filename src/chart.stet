@@ -1,0 +1,116 @@
+// Draws the island, with two columns for each spot. Every kind of spot has its own characters, so
+// the map can be read without color.
+import extra/tui { Color, Frame, Style }
+import ./expedition { Expedition }
+import ./grid { Direction, Spot }
+import ./species { Species }
+import ./terrain { Ground }
+
+pub const columns = 2 * grid.width
+
+pub data Tile { text: Text, style: Style }
+
+const ink: Color = :numbered(16)
+
+// The ground's mark, the color of that mark, and the color behind it.
+table ground_look(ground: Ground) -> (Str, u8, u8) {
+  :sea    => (" ", 25, 17)
+  :sand   => (".", 144, 101)
+  :ash    => (",", 243, 239)
+  :lava   => ("#", 238, 234)
+  :crater => ("^", 131, 52)
+  :ledges => ("v", 146, 60)
+}
+
+table species_color(species: Species) -> u8 {
+  :sea_rocket   => 183
+  :sandwort     => 149
+  :lyme_grass   => 116
+  :moss         => 71
+  :cottongrass  => 194
+  :willow       => 179
+  :scurvy_grass => 153
+  :meadow_grass => 82
+  :plantain     => 216
+}
+
+pub fn ground_tile(ground: Ground) -> Tile {
+  (mark, color, background) = ground_look(ground)
+  Tile {
+    text: "{mark} ",
+    style: Style { color: :numbered(color), background: :numbered(background) },
+  }
+}
+
+pub fn plant_tile(species: Species) -> Tile {
+  style = Style { color: ink, background: :numbered(species_color(species)) }
+  Tile { text: "{species.letter} ", style }
+}
+
+// A plant that was seen in an earlier summer, and may not be there now.
+pub fn faded_tile(species: Species) -> Tile {
+  style = Style { color: :numbered(species_color(species)), background: :numbered(22) }
+  Tile { text: "{species.letter.lower_ascii()} ", style }
+}
+
+pub fn glimpse_tile(ground: Ground) -> Tile {
+  Tile {
+    text: "? ",
+    style: Style { ..ground_tile(ground).style, color: :numbered(118), bold: true },
+  }
+}
+
+// The edge of the map is always sea, so it has room for the names of the columns and rows.
+fn sea_tile(spot: Spot) -> Tile {
+  (x, y) = (grid.column(spot), grid.row(spot))
+  text = if x == 0 and y > 0 {
+    "{y + 1}".pad_end(2)
+  } else if y == 0 {
+    "{grid.label(spot)[..1]} "
+  } else if (3 * x + 5 * y * y) % 7 == 0 {
+    "~ "
+  } else {
+    "  "
+  }
+
+  Tile { ..ground_tile(:sea), text }
+}
+
+// A spot as the notebook has it. Bare ground that she has stood on shows its soil.
+fn noted_tile(trip: Expedition, spot: Spot) -> Tile {
+  ground = trip.ground(spot)
+  if ground is :sea { return sea_tile(spot) }
+  if trip.glimpses.has(spot) and trip.notebook.plant_at(spot) is none {
+    return glimpse_tile(ground)
+  }
+
+  bare = ground_tile(ground)
+  entry = trip.notebook.entries[spot] else return bare
+  is_fresh = entry.year == trip.year
+  if entry.plant is some(species) {
+    return if is_fresh { plant_tile(species) } else { faded_tile(species) }
+  }
+
+  Tile {
+    text: "{bare.text[..1]}{entry.soil}",
+    style: if is_fresh { Style { ..bare.style, color: :numbered(254) } } else { bare.style },
+  }
+}
+
+fn put(edit frame: Frame, spot: Spot, tile: Tile) {
+  frame.put(2 * grid.column(spot), grid.row(spot), tile.text, tile.style)
+}
+
+// The island as she knows it, with her on it or her boat off one `side`.
+pub fn draw_notebook(edit frame: Frame, trip: Expedition, side: Direction) {
+  for spot in 0..grid.spot_count { put(edit frame, spot, noted_tile(trip, spot)) }
+
+  marker = Style { color: ink, background: :numbered(226), bold: true }
+  if trip.place is :ashore(here) {
+    underfoot = trip.notebook.plant_at(here)?.letter else " "
+    put(edit frame, here, Tile { text: "@{underfoot}", style: marker })
+  } else if trip.place is :on_boat {
+    mooring = grid.beside(trip.landing(side), side) else panic("the edge of the map is sea")
+    put(edit frame, mooring, Tile { text: "\\/", style: marker })
+  }
+}

@@ -1,0 +1,43 @@
+fn drawn(trip: Expedition, side: Direction = :west) -> Frame {
+  var frame = Frame.new((columns, grid.height))
+  draw_notebook(edit frame, trip, side)
+  frame
+}
+
+fn text_at(frame: Frame, spot: Spot) -> Text {
+  frame.text().lines()[grid.row(spot)].pad_end(columns)[2 * grid.column(spot)..][..2]
+}
+
+test "the boat lies off the chosen shore, until she lands" {
+  side = each(Direction.all)
+  var trip = Expedition.new(1)
+  mooring = grid.beside(trip.landing(side), side) else panic("there's sea")
+  expect text_at(drawn(trip, side), mooring) == "\\/"
+
+  _ = trip.land(side)
+  expect text_at(drawn(trip, side), trip.landing(side)).starts_with("@")
+  expect not drawn(trip, side).text().contains("\\/")
+}
+
+test "a plant is a question mark, then a capital, and in later years a small letter" {
+  var trip = Expedition.new(3)
+  spot = trip.landing(:east) - grid.width
+  expect text_at(drawn(trip), spot) == ", "  // It's too far inland to see from the boat.
+
+  _ = trip.land(:east)
+  expect text_at(drawn(trip), spot) == "? "
+  _ = trip.walk(:north)
+  expect text_at(drawn(trip), spot) == "@S"
+  _ = trip.walk(:south)
+  expect text_at(drawn(trip), spot) == "S "
+  trip.sail_home()
+  expect text_at(drawn(trip), spot) == "s "
+}
+
+test "bare ground shows its soil once she has stood on it" {
+  var trip = Expedition.new(1)
+  expect text_at(drawn(trip), trip.landing(:west)) == ". "
+  _ = trip.land(:west)
+  _ = trip.walk(:east)
+  expect text_at(drawn(trip), trip.landing(:west)) == ".1"
+}
