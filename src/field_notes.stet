@@ -1,0 +1,99 @@
+// The writing around the map: the time, her boots, the field guide and the notebook's entries.
+import extra/term_ui as ui
+import extra/tui { Run, Style }
+import ./app { calendar }
+import ./chart { Tile }
+import ./expedition { Expedition, Minutes, minutes_per_day, minutes_per_summer }
+import ./grid { Spot }
+import ./species { Species }
+import ./terrain { Ground }
+
+const first_hour = 9
+
+pub const heading = Style { bold: true, color: :numbered(230) }
+pub const muted = Style { color: :numbered(245) }
+const warning = Style { bold: true, color: :numbered(214) }
+
+pub fn swatch(tile: Tile) -> Run { Run { text: tile.text, style: tile.style } }
+
+pub fn sidebar(trip: Expedition) {
+  summers = expedition.last_year - expedition.first_year + 1
+  ui.label("Summer {trip.year - expedition.first_year + 1} of {summers}", style: heading)
+  hours_left = "{trip.minutes_left / 60}h{(trip.minutes_left % 60).zero_pad(2)} left"
+  ui.label("{clock(trip.minutes_left)}   {hours_left}")
+  ui.progress_bar(
+    trip.minutes_left,
+    minutes_per_summer,
+    style: Style { color: :numbered(109) },
+    width: :fixed(26),
+  )
+  species_found = Species.all.count(species => trip.has_recorded(species))
+  ui.label("{trip.record_count().with_noun("record", "records")}, {species_found} species")
+  ui.label("")
+
+  if trip.boots.suspects.is_empty() {
+    ui.label("Your boots are clean", style: Style { color: :numbered(114) })
+  } else {
+    ui.label("Your boots may carry", style: warning)
+  }
+
+  ui.styled_text(
+    trip.boots.suspects.map(species => swatch(chart.plant_tile(species))) + [Run { text: " " }]
+  )
+  ui.label("")
+  field_guide(trip)
+}
+
+// The last day ends in the evening, and doesn't roll over to another.
+fn clock(minutes_left: Minutes) -> Text {
+  spent = minutes_per_summer - minutes_left
+  day = min(spent / minutes_per_day, expedition.days_per_summer - 1)
+  minutes = spent - day * minutes_per_day
+  "Day {day + 1}, {(first_hour + minutes / 60).zero_pad(2)}:{(minutes % 60).zero_pad(2)}"
+}
+
+expect clock(1440) == "Day 1, 09:00" and clock(980) == "Day 1, 16:40"
+expect clock(960) == "Day 2, 09:00" and clock(0) == "Day 3, 17:00"
+
+// What she may be carrying stands out, and what she has yet to find is dim.
+fn field_guide(trip: Expedition) {
+  ui.label("Field guide     soil salt", style: heading)
+  for species in Species.all {
+    style = if trip.boots.suspects.has(species) {
+      warning
+    } else if trip.has_recorded(species) {
+      Style {}
+    } else {
+      muted
+    }
+
+    needs = "{species.soil.0}-{species.soil.1}  {species.salt.0}-{species.salt.1}"
+    text = " {species.title.pad_end(12)}  {needs}"
+    ui.styled_text([swatch(chart.plant_tile(species)), Run { text, style }], wraps: false)
+  }
+}
+
+pub fn legend() {
+  var runs = List<Run>()
+  for ground in Ground.all {
+    minutes = expedition.minutes_to_enter(ground) else continue
+    runs.push(swatch(chart.ground_tile(ground)))
+    runs.push(Run { text: " {ground.name} {minutes}m  ", style: muted })
+  }
+
+  runs.push(swatch(chart.glimpse_tile(:ash)))
+  runs.push(Run { text: " something", style: muted })
+  ui.styled_text(runs, wraps: false)
+}
+
+// What the notebook says about a spot.
+pub fn entry_line(trip: Expedition, spot: Spot) -> Text {
+  place = "{grid.label(spot)}, {trip.ground(spot).title}"
+  entry = trip.notebook.entries[spot] else return "{place}: not visited."
+  seen = "{place}, {calendar(entry.year)}: soil {entry.soil}, salt {entry.salt}"
+  if entry.plant is some(species) { return "{seen}, {species.title}." }
+
+  suited = Species.all.filter(species => species.can_grow(entry.soil, entry.salt))
+  letters = suited.map(species => species.letter).join(" ")
+  "{seen}, bare. {if suited.is_empty() { "Nothing" } else { letters }} could grow here."
+}
