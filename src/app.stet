@@ -2,6 +2,7 @@
 import ./expedition { Expedition, Finding, Refusal }
 import ./grid { Direction }
 import ./species { Carrier }
+import ./verdict { Blame, Verdict }
 import ./winter
 
 // The calendar year of the eruption.
@@ -12,8 +13,37 @@ pub fn calendar(year: Int) -> Int { eruption + year }
 // What the keys do at present.
 pub type Mode = playing | asking_to_sail | asking_to_quit
 
+pub table Page | title: Str {
+  blame        | "The final map"
+  untouched    | "Had you never come"
+  notebook     | "Your notebook"
+}
+
+// The last screen. `blames` has her colonies, the largest first, and `selected` is one of those.
+pub data Reveal { verdict: Verdict, blames: List<Blame>, selected: Size = 0, page: Page = :blame }
+
+fn Reveal.new(take verdict: Verdict) -> Reveal {
+  blames = verdict.blames.sorted_by(blame => -blame.plants)
+  Reveal { verdict, blames }
+}
+
+pub fn Reveal.turn_page(edit self, pages: Int) {
+  @page = Page.all[(Int(@page) + pages).floor_mod(Page.all.size)]
+}
+
+// Choosing another colony turns to the page that shows it.
+pub fn Reveal.select(edit self, colony: Size) {
+  if colony != @selected { (@selected, @page) = (colony, :blame) }
+}
+
 // `side` is the side of the island where the boat is.
-pub data App { trip: Expedition, side: Direction = :west, mode: Mode = :playing, message: Text }
+pub data App {
+  trip: Expedition,
+  side: Direction = :west,
+  mode: Mode = :playing,
+  message: Text,
+  final: Reveal? = none,
+}
 
 pub fn App.new(island_number: Int) -> App {
   App {
@@ -55,6 +85,7 @@ pub fn App.call_boat(edit self) {
 pub fn App.sail_home(edit self) {
   @mode = :playing
   @trip.sail_home() catch refusal { return @refuse(refusal) }
+  @final = @trip.verdict().map(verdict => Reveal.new(verdict))
   @message = "A winter has passed. {news(@trip.year)} Choose a shore, and press Enter to land."
 }
 

@@ -3,14 +3,17 @@
 import extra/tui { Color, Frame, Style }
 import ./expedition { Expedition }
 import ./grid { Direction, Spot }
+import ./island { Colony, Island }
 import ./species { Species }
 import ./terrain { Ground }
+import ./verdict { Verdict }
 
 pub const columns = 2 * grid.width
 
 pub data Tile { text: Text, style: Style }
 
 const ink: Color = :numbered(16)
+const marker = Style { color: ink, background: :numbered(226), bold: true }
 
 // The ground's mark, the color of that mark, and the color behind it.
 table ground_look(ground: Ground) -> (Str, u8, u8) {
@@ -47,7 +50,7 @@ pub fn plant_tile(species: Species) -> Tile {
   Tile { text: "{species.letter} ", style }
 }
 
-// A plant that was seen in an earlier summer, and may not be there now.
+// A plant in the background: one from an earlier summer, or a wild one on the final map.
 pub fn faded_tile(species: Species) -> Tile {
   style = Style { color: :numbered(species_color(species)), background: :numbered(22) }
   Tile { text: "{species.letter.lower_ascii()} ", style }
@@ -57,6 +60,29 @@ pub fn glimpse_tile(ground: Ground) -> Tile {
   Tile {
     text: "? ",
     style: Style { ..ground_tile(ground).style, color: :numbered(118), bold: true },
+  }
+}
+
+pub fn blamed_tile(species: Species, is_selected: Bool) -> Tile {
+  if is_selected {
+    Tile { text: "{species.letter}*", style: marker }
+  } else {
+    Tile {
+      text: "{species.letter}!",
+      style: Style { color: :numbered(231), background: :numbered(160) },
+    }
+  }
+}
+
+pub fn founding_tile() -> Tile {
+  Tile { text: "()", style: Style { color: ink, background: :numbered(208), bold: true } }
+}
+
+// What would grow on a spot that she has changed.
+pub fn changed_tile(species: Species?) -> Tile {
+  Tile {
+    text: "{species?.letter else "-"}!",
+    style: Style { color: ink, background: :numbered(81) },
   }
 }
 
@@ -105,12 +131,60 @@ fn put(edit frame: Frame, spot: Spot, tile: Tile) {
 pub fn draw_notebook(edit frame: Frame, trip: Expedition, side: Direction) {
   for spot in 0..grid.spot_count { put(edit frame, spot, noted_tile(trip, spot)) }
 
-  marker = Style { color: ink, background: :numbered(226), bold: true }
   if trip.place is :ashore(here) {
     underfoot = trip.notebook.plant_at(here)?.letter else " "
     put(edit frame, here, Tile { text: "@{underfoot}", style: marker })
   } else if trip.place is :on_boat {
     mooring = grid.beside(trip.landing(side), side) else panic("the edge of the map is sea")
     put(edit frame, mooring, Tile { text: "\\/", style: marker })
+  }
+}
+
+fn wild_tile(island: Island, spot: Spot) -> Tile {
+  if island.species_at(spot) is some(species) { return faded_tile(species) }
+  if island.terrain.is_land(spot) {
+    ground_tile(island.terrain.ground(spot))
+  } else {
+    sea_tile(spot)
+  }
+}
+
+// The island as it really is, with her colonies marked.
+pub fn draw_blame(edit frame: Frame, island: Island, selected: Colony?) {
+  for spot in 0..grid.spot_count {
+    tile = if island.is_her_doing(spot) and island.species_at(spot) is some(species) {
+      blamed_tile(species, is_selected: island.plants[spot] == selected)
+    } else {
+      wild_tile(island, spot)
+    }
+
+    put(edit frame, spot, tile)
+  }
+
+  if selected is some(colony) { mark_founding(edit frame, island, colony) }
+}
+
+// A plant on the spot keeps its letter.
+fn mark_founding(edit frame: Frame, island: Island, colony: Colony) {
+  spot = island.arrivals[colony].spot
+  text = match island.species_at(spot) {
+    none => founding_tile().text
+    some(species) if island.is_her_doing(spot) => "({species.letter}"
+    some(species) => "({species.letter.lower_ascii()}"
+  }
+
+  put(edit frame, spot, Tile { ..founding_tile(), text })
+}
+
+// The island as it would be if she had never come.
+pub fn draw_untouched(edit frame: Frame, outcome: Verdict) {
+  for spot in 0..grid.spot_count {
+    tile = if outcome.is_changed(spot) {
+      changed_tile(outcome.untouched.species_at(spot))
+    } else {
+      wild_tile(outcome.untouched, spot)
+    }
+
+    put(edit frame, spot, tile)
   }
 }

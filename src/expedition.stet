@@ -158,7 +158,7 @@ pub fn Expedition.sail_home(edit self) {
   @year = next_year
   @minutes_left = minutes_per_summer
   @boots = Boots.from_mainland(edit @rng)
-  @glimpses = seen_from_boat(@island)
+  @glimpses = if is_last { Set() } else { seen_from_boat(@island) }
 }
 
 // The truth comes out only once she has retired.

@@ -12,6 +12,7 @@ const first_hour = 9
 
 pub const heading = Style { bold: true, color: :numbered(230) }
 pub const muted = Style { color: :numbered(245) }
+pub const narration = Style { color: :numbered(229) }
 const warning = Style { bold: true, color: :numbered(214) }
 
 pub fn swatch(tile: Tile) -> Run { Run { text: tile.text, style: tile.style } }

@@ -1,9 +1,11 @@
 // What the screen shows, and what each key does.
 import extra/term_ui as ui
 import extra/tui { Key, Style }
-import ./app { App, calendar }
+import ./app { App, Reveal, calendar }
 import ./chart
+import ./expedition { Expedition }
 import ./field_notes
+import ./final_map
 import ./grid { Direction }
 
 const screen_columns = 80
@@ -35,6 +37,8 @@ pub fn show(edit app: App) {
 
 fn page(edit app: App) {
   title_bar(app)
+  if edit app.final is some(final) { return last_screen(app.trip, edit final) }
+
   survey(edit app)
   if ui.is_pressed(:char('q')) { app.mode = :asking_to_quit }
 
@@ -72,7 +76,7 @@ fn survey(edit app: App) {
 
   spot = if app.trip.place is :ashore(here) { here } else { app.trip.landing(app.side) }
   ui.label(field_notes.entry_line(app.trip, spot))
-  ui.column(height: :fixed(2), () => ui.text(app.message, style: Style { color: :numbered(229) }))
+  ui.column(height: :fixed(2), () => ui.text(app.message, style: field_notes.narration))
 
   if app.trip.place is :on_boat {
     key_line("arrows choose a shore   Enter land")
@@ -83,6 +87,20 @@ fn survey(edit app: App) {
     if pressed_direction() is some(direction) { app.walk(direction) }
     if ui.is_pressed(:char('c')) { app.clean_boots() }
     if ui.is_pressed(:enter) { app.call_boat() }
+  }
+}
+
+fn last_screen(trip: Expedition, edit final: Reveal) {
+  final_map.show(trip, edit final)
+  key_line("left/right other maps   up/down your colonies")
+  if ui.is_pressed(:char('q')) { ui.quit() }
+
+  // The list has taken the up and down arrows, but not the letters that stand for them.
+  if pressed_direction() is some(direction) {
+    final.turn_page(direction.dx)
+    if Size.of(final.selected + direction.dy) is some(next) and next < final.blames.size {
+      final.select(next)
+    }
   }
 }
 

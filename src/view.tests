@@ -68,3 +68,58 @@ test "a small window pauses the game" {
   _ = player.press("")
   expect player.press("\r").contains("You wade ashore")
 }
+
+// Takes the same walk in each of the eight summers.
+fn Player.finish(edit self, walk: Str) -> Text {
+  for _ in 0..8 {
+    _ = @press("\r{walk}\r")
+    if @app.mode is :asking_to_sail { _ = @press("y") }
+  }
+
+  @press("")
+}
+
+const long_walk = "kkklllllllllllllllljjjjjhhhhhhhhhhhhhhhh"
+
+test "the final map marks each plant that she caused, and no other" {
+  var player = Player(each(0..6))
+  screen = player.finish(long_walk)
+  final = player.app.final else panic("the game is over")
+  island = final.verdict.island
+  expect screen.contains("The final map")
+    and screen.contains("{final.verdict.her_plants()} by boots")
+  expect screen.contains("You caused {final.verdict.blames.size} colonies")
+
+  for spot in 0..grid.spot_count {
+    species = island.species_at(spot) else continue
+    cell = screen.lines()[1 + grid.row(spot)][2 * grid.column(spot)..][..2]
+    expect cell.contains(
+      if island.is_her_doing(spot) { species.letter } else { species.letter.lower_ascii() }
+    )
+  }
+}
+
+test "each colony has its story, and there are two maps to compare with" {
+  var player = Player()
+  screen = player.finish(long_walk)
+  expect screen.contains("An accidental gardener") and screen.contains("Score                   4")
+  expect screen.contains(
+    "In 1968 you carried a seed of plantain from H7 to I7. Its colony now has 6"
+  )
+  expect screen.contains("P*P*P*P*") and screen.contains("(PP*")
+  expect player.press("j")
+    .contains("In 1967 you carried a seed of plantain from the mainland to H7.")
+  expect player.press("l")
+    .contains("Had you never come  m  as it is now  M! different, at 20 spots")
+  expect player.press("l").contains("Your notebook")
+  expect player.press(up).contains("The final map")
+  _ = player.press("q")
+  expect player.session.has_quit()
+}
+
+test "a botanist who never leaves the beach causes nothing" {
+  var player = Player()
+  screen = player.finish("")
+  expect screen.contains("You caused no colonies.") and screen.contains("Not one seed fell")
+  expect player.press("jkl").contains("different, at 0 spots")
+}

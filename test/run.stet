@@ -1,6 +1,6 @@
 // Types into the built program, PROGRAM, on a terminal of its own, and checks what it draws.
 //
-// Keep this to starting, a key or two and quitting. Test whole screens with a ui.Session.
+// It plays a random island through to the final map. Whole screens are tested with a ui.Session.
 import exec
 import net
 import settings
@@ -31,7 +31,15 @@ fn main() {
   wait_for(terminal, edit screen, "Summer 1 of 8")
   terminal.add("\rc".bytes)
   wait_for(terminal, edit screen, "Your boots are clean")
-  terminal.add("qy".bytes)
+  for summer in 2..=8 {
+    terminal.add("\ry".bytes)
+    wait_for(terminal, edit screen, "Summer {summer} of 8")
+    terminal.add("\rllllllkkjjjj".bytes)
+  }
+
+  terminal.add("\ry".bytes)
+  wait_for(terminal, edit screen, "The final map")
+  terminal.add("q".bytes)
 
   // Read to the end, since it can't end while the terminal's buffer is full.
   while tasks.limit_waits(10s, () => terminal.next()) is not none {}

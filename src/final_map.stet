@@ -1,0 +1,135 @@
+// The last screen, which reveals what grew and which colonies she caused.
+import extra/term_ui as ui
+import extra/tui { Run, Style }
+import ./app { Page, Reveal, calendar }
+import ./chart
+import ./expedition { Expedition }
+import ./field_notes { heading, muted, swatch }
+import ./grid
+import ./species { Carrier }
+import ./verdict { Blame, Verdict }
+
+pub fn show(trip: Expedition, edit final: Reveal) {
+  ui.row(height: :fixed(grid.height), gap: 1, () => {
+    ui.canvas(width: :fixed(chart.columns), (edit frame) => match final.page {
+      :blame =>
+        chart.draw_blame(edit frame, final.verdict.island, final.blames.get(final.selected)?.colony)
+      :untouched => chart.draw_untouched(edit frame, final.verdict)
+      :notebook => chart.draw_notebook(edit frame, trip, :west)
+    })
+
+    ui.column(width: :fill, () => {
+      score_sheet(final.verdict)
+      colony_list(edit final)
+    })
+  })
+
+  ui.styled_text(caption(final), wraps: false)
+  ui.label(census(final.verdict))
+  ui.column(height: :fixed(2), () => ui.text(story(final), style: field_notes.narration))
+}
+
+fn score_sheet(outcome: Verdict) {
+  ui.label(reputation(outcome.score(), outcome.her_plants()), style: heading)
+  score_line("{outcome.wild_records()} wild records", "{outcome.wild_records()}")
+  score_line(
+    "{outcome.wild_species()} wild species",
+    "{outcome.wild_species() * verdict.points_per_species}",
+  )
+  score_line("{outcome.records.size - outcome.wild_records()} struck out", "0")
+  score_line(
+    "{outcome.her_plants().with_noun("plant", "plants")} of yours",
+    "{-outcome.her_plants() * verdict.penalty_per_plant}",
+  )
+  score_line("Score", "{outcome.score()}", heading)
+  ui.label("")
+}
+
+fn score_line(title: Str, points: Str, style: Style = Style {}) {
+  ui.label("{title.pad_end(20)}{points.pad_start(5)}", style: style)
+}
+
+table reputation(score: Int, her_plants: Int) -> Str {
+  140.. | 0    => "A ghost with a notebook"
+  140.. | _    => "The standard reference"
+  _     | 20.. => "An accidental gardener"
+  100.. | _    => "A sound survey"
+  50..  | _    => "A patchy survey"
+  _     | _    => "A pleasant holiday"
+}
+
+fn colony_list(edit final: Reveal) {
+  if final.blames.is_empty() { return ui.label("You caused no colonies.", style: heading) }
+
+  ui.label("You caused {final.blames.size.with_noun("colony", "colonies")}", style: heading)
+  selected = ui.list("colonies", final.blames.size, final.selected, at => {
+    blame = final.blames[at]
+    plants = if blame.plants == 0 { "gone" } else { "{blame.plants}" }
+    ui.label(
+      "{blame.founder.species.title.pad_end(13)}{calendar(blame.founder.year)}{plants.pad_start(6)}"
+    )
+  })
+
+  final.select(selected)
+}
+
+fn caption(final: Reveal) -> List<Run> {
+  title = Run { text: "{final.page.title}  ", style: heading }
+  key: List<(chart.Tile, Text)> = match final.page {
+    :blame => [
+      (chart.faded_tile(:moss), "wild"),
+      (chart.blamed_tile(:moss, is_selected: false), "yours"),
+      (chart.blamed_tile(:moss, is_selected: true), "chosen colony"),
+      (chart.founding_tile(), "where its seed fell"),
+    ]
+    :untouched => {
+      changed = grid.spots_where(spot => final.verdict.is_changed(spot)).size
+      [
+        (chart.faded_tile(:moss), "as it is now"),
+        (chart.changed_tile(:moss), "different, at {changed.with_noun("spot", "spots")}"),
+      ]
+    }
+    :notebook => [(chart.faded_tile(:moss), "as you last saw it")]
+  }
+
+  var runs: List<Run> = [title]
+  for (tile, meaning) in key {
+    runs.extend([swatch(tile), Run { text: " {meaning}  ", style: muted }])
+  }
+
+  runs
+}
+
+fn plants_by(outcome: Verdict, carrier: Carrier) -> Size {
+  outcome.island.plants.count(
+    plant => plant is some(colony) and outcome.island.arrivals[colony].carrier == carrier
+  )
+}
+
+fn census(outcome: Verdict) -> Text {
+  shares = Carrier.all.map(carrier => "{plants_by(outcome, carrier)} by {carrier.name}")
+  "{outcome.all_plants().with_noun("plant", "plants")} live here: {shares.join(", ")}."
+}
+
+fn story(final: Reveal) -> Text {
+  dropped = final.verdict.seeds_dropped
+  if final.blames.get(final.selected) is some(blame) {
+    "{colony_story(blame)} In all, you dropped {dropped.with_noun("seed", "seeds")}."
+  } else if dropped == 0 {
+    "Not one seed fell from your boots. The island is just as it would have been."
+  } else {
+    "You dropped {dropped.with_noun("seed", "seeds")}, and none took root. The island is just as it would have been."
+  }
+}
+
+fn colony_story(blame: Blame) -> Text {
+  seed = blame.founder
+  source = if seed.source is some(spot) { grid.label(spot) } else { "the mainland" }
+  fate = if blame.plants == 0 {
+    "It took root, but its line has died out."
+  } else {
+    "Its colony now has {blame.plants.with_noun("plant", "plants")}."
+  }
+
+  "In {calendar(seed.year)} you carried a seed of {seed.species.title} from {source} to {grid.label(seed.spot)}. {fate}"
+}
