@@ -1,6 +1,6 @@
 // The state of the interface, and what the player can do to it.
 import ./expedition { Expedition, Finding, Refusal }
-import ./grid { Direction }
+import ./grid { Direction, Spot }
 import ./species { Carrier }
 import ./verdict { Blame, Verdict }
 import ./winter
@@ -10,8 +10,8 @@ const eruption = 1963
 
 pub fn calendar(year: Int) -> Int { eruption + year }
 
-// What the keys do at present.
-pub type Mode = playing | asking_to_sail | asking_to_quit
+// What the keys do at present. While she's `reading` the notebook, they move a cursor.
+pub type Mode = playing | reading(Spot) | helping | asking_to_sail | asking_to_quit
 
 pub table Page | title: Str {
   blame        | "The final map"
@@ -48,8 +48,18 @@ pub data App {
 pub fn App.new(island_number: Int) -> App {
   App {
     trip: Expedition.new(island_number),
-    message: "Two years ago this was open sea. Choose a shore with the arrows, and press Enter to land.",
+    message: "Two years ago this was open sea. Choose a shore with the arrows, and press Enter to land. Press ? to learn how to play.",
   }
+}
+
+// The spot that the screen describes.
+pub fn App.focus(self) -> Spot {
+  if @mode is :reading(cursor) { return cursor }
+  if @trip.place is :ashore(here) { here } else { @trip.landing(@side) }
+}
+
+pub fn App.move_cursor(edit self, direction: Direction) {
+  if grid.beside(@focus(), direction) is some(next) { @mode = :reading(next) }
 }
 
 pub fn App.land(edit self) {

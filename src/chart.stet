@@ -140,6 +140,11 @@ pub fn draw_notebook(edit frame: Frame, trip: Expedition, side: Direction) {
   }
 }
 
+pub fn draw_cursor(edit frame: Frame, trip: Expedition, spot: Spot) {
+  style = Style { color: ink, background: :numbered(231), bold: true }
+  put(edit frame, spot, Tile { text: "{noted_tile(trip, spot).text[..1]}<", style })
+}
+
 fn wild_tile(island: Island, spot: Spot) -> Tile {
   if island.species_at(spot) is some(species) { return faded_tile(species) }
   if island.terrain.is_land(spot) {

@@ -90,6 +90,7 @@ pub fn legend() {
 // What the notebook says about a spot.
 pub fn entry_line(trip: Expedition, spot: Spot) -> Text {
   place = "{grid.label(spot)}, {trip.ground(spot).title}"
+  if trip.ground(spot) is :sea { return "{place}." }
   entry = trip.notebook.entries[spot] else return "{place}: not visited."
   seen = "{place}, {calendar(entry.year)}: soil {entry.soil}, salt {entry.salt}"
   if entry.plant is some(species) { return "{seen}, {species.title}." }

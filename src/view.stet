@@ -7,6 +7,7 @@ import ./expedition { Expedition }
 import ./field_notes
 import ./final_map
 import ./grid { Direction }
+import ./help
 
 const screen_columns = 80
 const screen_rows = 24
@@ -39,11 +40,11 @@ fn page(edit app: App) {
   title_bar(app)
   if edit app.final is some(final) { return last_screen(app.trip, edit final) }
 
-  survey(edit app)
-  if ui.is_pressed(:char('q')) { app.mode = :asking_to_quit }
-
+  if app.mode is :helping { help.show() } else { survey(app) }
   match app.mode {
-    :playing => {}
+    :playing => playing_keys(edit app)
+    :reading(_) => reading_keys(edit app)
+    :helping => help_keys(edit app)
     :asking_to_sail => if is_confirmed(
       edit app,
       "Sail home early?",
@@ -53,6 +54,8 @@ fn page(edit app: App) {
     }
     :asking_to_quit => if is_confirmed(edit app, "Quit?", "This survey will be lost.") { ui.quit() }
   }
+
+  if ui.is_pressed(:char('q')) { app.mode = :asking_to_quit }
 }
 
 fn title_bar(app: App) {
@@ -63,30 +66,52 @@ fn title_bar(app: App) {
   })
 }
 
-fn survey(edit app: App) {
+fn survey(app: App) {
   ui.row(height: :fixed(grid.height), gap: 1, () => {
-    ui.canvas(
-      width: :fixed(chart.columns),
-      (edit frame) => chart.draw_notebook(edit frame, app.trip, app.side),
-    )
+    ui.canvas(width: :fixed(chart.columns), (edit frame) => {
+      chart.draw_notebook(edit frame, app.trip, app.side)
+      if app.mode is :reading(cursor) { chart.draw_cursor(edit frame, app.trip, cursor) }
+    })
+
     ui.column(width: :fill, () => field_notes.sidebar(app.trip))
   })
 
   field_notes.legend()
-
-  spot = if app.trip.place is :ashore(here) { here } else { app.trip.landing(app.side) }
-  ui.label(field_notes.entry_line(app.trip, spot))
+  ui.label(field_notes.entry_line(app.trip, app.focus()))
   ui.column(height: :fixed(2), () => ui.text(app.message, style: field_notes.narration))
+}
 
+fn playing_keys(edit app: App) {
   if app.trip.place is :on_boat {
-    key_line("arrows choose a shore   Enter land")
+    key_line("arrows choose a shore   Enter land   n notebook   ? help")
     if pressed_direction() is some(side) { app.side = side }
     if ui.is_pressed(:enter) { app.land() }
   } else {
-    key_line("arrows walk   c clean boots   Enter sail home")
+    key_line("arrows walk   c clean boots   n notebook   Enter sail home   ? help")
     if pressed_direction() is some(direction) { app.walk(direction) }
     if ui.is_pressed(:char('c')) { app.clean_boots() }
     if ui.is_pressed(:enter) { app.call_boat() }
+  }
+
+  if ui.is_pressed(:char('n')) { app.mode = :reading(app.focus()) }
+  if ui.is_pressed(:char('?')) { app.mode = :helping }
+}
+
+fn reading_keys(edit app: App) {
+  key_line("arrows read another spot   n close the notebook")
+  if pressed_direction() is some(direction) { app.move_cursor(direction) }
+  close_on(edit app, 'n')
+}
+
+fn help_keys(edit app: App) {
+  key_line("Enter back   (h j k l and w a s d also work as arrows)")
+  close_on(edit app, '?')
+}
+
+// The key that opened a page closes it too.
+fn close_on(edit app: App, key: Char) {
+  if ui.is_pressed(:char(key)) or ui.is_pressed(:escape) or ui.is_pressed(:enter) {
+    app.mode = :playing
   }
 }
 

@@ -1,4 +1,5 @@
 // A Session runs the view with no terminal.
+import random
 
 type Player { app: App, session: ui.Session }
 
@@ -122,4 +123,42 @@ test "a botanist who never leaves the beach causes nothing" {
   screen = player.finish("")
   expect screen.contains("You caused no colonies.") and screen.contains("Not one seed fell")
   expect player.press("jkl").contains("different, at 0 spots")
+}
+
+test "reading the notebook shows old entries, and changes nothing" {
+  var player = Player()
+  _ = player.press("l\rk\ryh\r")
+  before = copy player.app.trip
+  screen = player.press("n{"l".repeat(18)}k")
+  expect screen.contains("V9, ash, 1965: soil 1, salt 2, sandwort.") and screen.contains("s<")
+  expect player.press("h").contains("U9, ash: not visited.")
+  expect player.press("c{"k".repeat(30)}").contains("U1, sea.")
+  expect player.press("n").contains("D10, sand, 1966")
+  after = player.app.trip
+  expect after.notebook == before.notebook and after.boots == before.boots
+  expect after.place == before.place and after.minutes_left == before.minutes_left
+}
+
+test "the help fits on the screen, and Enter closes it without landing" {
+  var player = Player()
+  screen = player.press("?")
+  expect screen.contains("Survey.") and screen.contains("struck out.") and not screen.contains("…")
+  expect player.press("\r").contains("Summer 1 of 8") and player.app.trip.place is :on_boat
+}
+
+test "under any keys, nothing is cut off, and the notebook changes only under her feet" {
+  var player = Player(each(0..4)), rng = random.new(player.app.trip.island_number)
+  keys = ["h", "j", "k", "l", "hh", "jj", "kk", "ll", "h", "j", "k", "l", "c", "n", "?", "\r", "y"]
+  var keys_after_the_end = 0
+  while keys_after_the_end < 30 {
+    if player.app.final is not none { keys_after_the_end += 1 }
+    for key in keys[rng.below(keys.size)].chars {
+      before = copy player.app.trip.notebook
+      expect not player.press("{key}").contains("…")
+
+      trip = player.app.trip
+      rewritten = grid.spots_where(spot => trip.notebook.entries[spot] != before.entries[spot])
+      expect rewritten.all(spot => trip.place == :ashore(spot))
+    }
+  }
 }
