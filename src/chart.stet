@@ -20,7 +20,7 @@ table ground_look(ground: Ground) -> (Str, u8, u8) {
   :sea    => (" ", 25, 17)
   :sand   => (".", 144, 101)
   :ash    => (",", 243, 239)
-  :lava   => ("#", 238, 234)
+  :lava   => ("#", 240, 235)
   :crater => ("^", 131, 52)
   :ledges => ("v", 146, 60)
 }
@@ -119,7 +119,11 @@ fn noted_tile(trip: Expedition, spot: Spot) -> Tile {
 
   Tile {
     text: "{bare.text[..1]}{entry.soil}",
-    style: if is_fresh { Style { ..bare.style, color: :numbered(254) } } else { bare.style },
+    style: Style {
+      ..bare.style,
+      color: :numbered(if is_fresh { 231 } else { 249 }),
+      bold: is_fresh,
+    },
   }
 }
 

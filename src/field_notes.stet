@@ -39,7 +39,8 @@ pub fn sidebar(trip: Expedition) {
   }
 
   ui.styled_text(
-    trip.boots.suspects.map(species => swatch(chart.plant_tile(species))) + [Run { text: " " }]
+    trip.boots.suspects.map(species => swatch(chart.plant_tile(species))),
+    wraps: false,
   )
   ui.label("")
   field_guide(trip)
@@ -75,15 +76,13 @@ fn field_guide(trip: Expedition) {
 }
 
 pub fn legend() {
-  var runs = List<Run>()
+  var runs: List<Run> = [swatch(chart.glimpse_tile(:ash)), Run { text: " a plant", style: muted }]
   for ground in Ground.all {
     minutes = expedition.minutes_to_enter(ground) else continue
-    runs.push(swatch(chart.ground_tile(ground)))
-    runs.push(Run { text: " {ground.name} {minutes}m  ", style: muted })
+    runs.extend([Run { text: "  " }, swatch(chart.ground_tile(ground))])
+    runs.push(Run { text: " {ground.name} {minutes}m", style: muted })
   }
 
-  runs.push(swatch(chart.glimpse_tile(:ash)))
-  runs.push(Run { text: " something", style: muted })
   ui.styled_text(runs, wraps: false)
 }
 
