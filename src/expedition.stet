@@ -64,6 +64,9 @@ pub type Expedition {
     if seed.carrier == :boots { @dropped.has(seed) }
   }
 
+  // The record of arrivals is only ever added to.
+  claim every method { (old @island).arrivals.is_prefix_of(@island.arrivals) }
+
   // Only the entry for the spot that she stands on can change, and it then says what's there.
   claim every method {
     every spot in 0..grid.spot_count {
@@ -110,6 +113,16 @@ pub fn Expedition.land(edit self, side: Direction) -> Finding {
 }
 
 pub fn Expedition.walk(edit self, direction: Direction) -> Finding {
+  // She can always take a step on land that she has time for, and pays for it in full.
+  claim if old @place is :ashore(here)
+      and grid.beside(here, direction) is some(next)
+      and minutes_to_enter((old self).ground(next)) is some(minutes)
+      and minutes <= old @minutes_left {
+    succeeds and @place == :ashore(next) and @minutes_left == old @minutes_left - minutes
+  } else {
+    fails
+  }
+
   claim if fails { identical(self, old self) } else { @minutes_left < old @minutes_left }
   claim if (old @boots).suspects.is_empty() { @dropped == old @dropped }
 

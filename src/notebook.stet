@@ -7,6 +7,14 @@ pub data Entry { year: Int, soil: Soil, salt: Salt, plant: Species? }
 
 // What she finds when she stands on a spot.
 pub fn look(island: Island, spot: Spot, year: Int) -> Entry {
+  claim result.year == year
+    and result.soil == island.soils[spot]
+    and result.salt == island.terrain.salt(spot)
+  claim match island.plants[spot] {
+    some(colony) => result.plant == island.arrivals[colony].species
+    none => result.plant is none
+  }
+
   Entry { year, soil: island.soils[spot], salt: island.salt(spot), plant: island.species_at(spot) }
 }
 

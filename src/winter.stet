@@ -61,17 +61,28 @@ fn wild_seeds(terrain: Terrain, weather: Weather) -> List<Seed> {
   seeds
 }
 
+spec fn has_descended(later: Island, earlier: Island) -> Bool {
+  every spot in 0..grid.spot_count {
+    if later.plants[spot] is some(colony) {
+      colony >= earlier.arrivals.size or earlier.plants.has(colony)
+    }
+  }
+}
+
 fn sow(edit island: Island, seeds: [Seed]) {
   claim (old island.arrivals).is_prefix_of(island.arrivals)
   claim every at in (old island.arrivals).size..island.arrivals.size {
     seeds.has(island.arrivals[at])
   }
 
+  claim has_descended(island, old island)
+
   for seed in seeds { island.arrive(seed) }
 }
 
 fn spread(edit island: Island, parents: [Spot], weather: Weather) {
   claim island.arrivals == old island.arrivals
+  claim has_descended(island, old island)
 
   for parent in parents {
     species = island.species_at(parent) else panic("nothing dies before it has set seed")
@@ -86,6 +97,7 @@ fn spread(edit island: Island, parents: [Spot], weather: Weather) {
 // ledges.
 fn age(edit island: Island, grown: [Spot], weather: Weather) {
   claim island.arrivals == old island.arrivals
+  claim has_descended(island, old island)
 
   for spot in grown {
     var rng = weather.dice(:weathering, spot)
@@ -112,6 +124,9 @@ pub fn pass(edit island: Island, weather: Weather, dropped: [Seed]) {
   claim every at in (old island.arrivals).size..island.arrivals.size {
     if island.arrivals[at].carrier == :boots { dropped.has(island.arrivals[at]) }
   }
+
+  // No plant comes from nowhere: its colony is new this winter, or had a plant in the summer.
+  claim has_descended(island, old island)
 
   grown = grid.spots_where(spot => island.plants[spot] is not none)
   sow(edit island, dropped)
