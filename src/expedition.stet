@@ -64,8 +64,8 @@ pub type Expedition {
     if seed.carrier == :boots { @dropped.has(seed) }
   }
 
-  // The record of arrivals is only ever added to.
-  claim every method { (old @island).arrivals.is_prefix_of(@island.arrivals) }
+  // Soil never gets poorer, and the record of arrivals is only ever added to.
+  claim every method { @island.has_grown_from(old @island) }
 
   // Only the entry for the spot that she stands on can change, and it then says what's there.
   claim every method {

@@ -29,8 +29,18 @@ pub type Island {
     }
   }
 
+  claim every method { @has_grown_from(old self) }
+
+// The land and its salt stay as they are, soil never gets poorer, and the record is only added to.
+pub spec fn Island.has_grown_from(self, earlier: Island) -> Bool {
+  @terrain == earlier.terrain
+    and earlier.arrivals.is_prefix_of(@arrivals)
+    and every spot in 0..grid.spot_count { @soils[spot] >= earlier.soils[spot] }
+}
+
 pub fn Island.new(take terrain: Terrain) -> Island {
-  claim result.arrivals.is_empty()
+  claim result.terrain == terrain and result.arrivals.is_empty()
+  claim every spot in 0..grid.spot_count { result.soils[spot] == terrain.ground(spot).first_soil }
 
   soils: List<Soil> = List.filled_by(grid.spot_count, spot => terrain.ground(spot).first_soil)
   Island { terrain, soils, plants: List<Colony?>.filled(grid.spot_count, none), arrivals: [] }
@@ -46,11 +56,18 @@ pub fn Island.is_her_doing(self, spot: Spot) -> Bool {
 }
 
 pub fn Island.has_room_for(self, species: Species, spot: Spot) -> Bool {
+  claim result
+    == (@terrain.ground(spot) != :sea
+      and @plants[spot] is none
+      and species.soil.0 <= @soils[spot] <= species.soil.1
+      and species.salt.0 <= @terrain.salt(spot) <= species.salt.1)
+
   @terrain.is_land(spot) and @plants[spot] is none and species.can_grow(@soils[spot], @salt(spot))
 }
 
 // A seed that takes root is recorded, and founds a colony. Any other leaves no trace.
 pub fn Island.arrive(edit self, seed: Seed) {
+  claim @soils == old @soils
   claim if (old self).has_room_for(seed.species, seed.spot) {
     @arrivals == old @arrivals + [seed] and @plants[seed.spot] == (old @arrivals).size
   } else {
@@ -68,7 +85,7 @@ pub fn Island.arrive(edit self, seed: Seed) {
 
 // The plant on `from`, if there is one, seeds another spot. Its child is of the same colony.
 pub fn Island.spread(edit self, from: Spot, to: Spot) {
-  claim @arrivals == old @arrivals
+  claim @arrivals == old @arrivals and @soils == old @soils
   claim if (old self).species_at(from) is some(species) and (old self).has_room_for(species, to) {
     @plants[to] == (old @plants)[from]
   } else {
@@ -87,6 +104,18 @@ pub fn Island.spread(edit self, from: Spot, to: Spot) {
 // Adds to the soil. A pioneer that needs poor ground dies once it's too rich.
 pub fn Island.enrich(edit self, spot: Spot) {
   claim @arrivals == old @arrivals
+  claim @soils[spot] == min((old @soils)[spot] + 1, 9)
+  claim if (old self).species_at(spot) is some(species) and @soils[spot] > species.soil.1 {
+    @plants[spot] is none
+  } else {
+    @plants[spot] == (old @plants)[spot]
+  }
+
+  claim every other in 0..grid.spot_count {
+    if other != spot {
+      @soils[other] == (old @soils)[other] and @plants[other] == (old @plants)[other]
+    }
+  }
 
   richer = Soil.of(@soils[spot] + 1) else return
   if @species_at(spot) is some(species) and not species.can_grow(richer, @salt(spot)) {
@@ -97,7 +126,8 @@ pub fn Island.enrich(edit self, spot: Spot) {
 }
 
 pub fn Island.wither(edit self, spot: Spot) {
-  claim @arrivals == old @arrivals
+  claim @arrivals == old @arrivals and @soils == old @soils
+  claim @plants == (old @plants).with_item_at(spot, none)
 
   @plants[spot] = none
 }

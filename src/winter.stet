@@ -70,7 +70,7 @@ spec fn has_descended(later: Island, earlier: Island) -> Bool {
 }
 
 fn sow(edit island: Island, seeds: [Seed]) {
-  claim (old island.arrivals).is_prefix_of(island.arrivals)
+  claim island.has_grown_from(old island)
   claim every at in (old island.arrivals).size..island.arrivals.size {
     seeds.has(island.arrivals[at])
   }
@@ -81,7 +81,7 @@ fn sow(edit island: Island, seeds: [Seed]) {
 }
 
 fn spread(edit island: Island, parents: [Spot], weather: Weather) {
-  claim island.arrivals == old island.arrivals
+  claim island.has_grown_from(old island) and island.arrivals == old island.arrivals
   claim has_descended(island, old island)
 
   for parent in parents {
@@ -96,7 +96,7 @@ fn spread(edit island: Island, parents: [Spot], weather: Weather) {
 // Grown plants enrich the soil under and around them, and storms kill some. Gulls enrich the
 // ledges.
 fn age(edit island: Island, grown: [Spot], weather: Weather) {
-  claim island.arrivals == old island.arrivals
+  claim island.has_grown_from(old island) and island.arrivals == old island.arrivals
   claim has_descended(island, old island)
 
   for spot in grown {
@@ -119,8 +119,9 @@ fn age(edit island: Island, grown: [Spot], weather: Weather) {
 // `dropped` has the seeds that fell from her boots in the summer. They sprout first, so they meet
 // the ground just as she saw it.
 pub fn pass(edit island: Island, weather: Weather, dropped: [Seed]) {
-  // The record is only added to, and nothing is put down to boots but what fell from them.
-  claim (old island.arrivals).is_prefix_of(island.arrivals)
+  claim island.has_grown_from(old island)
+
+  // Nothing is put down to boots but what fell from them.
   claim every at in (old island.arrivals).size..island.arrivals.size {
     if island.arrivals[at].carrier == :boots { dropped.has(island.arrivals[at]) }
   }
