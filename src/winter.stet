@@ -61,35 +61,85 @@ fn wild_seeds(terrain: Terrain, weather: Weather) -> List<Seed> {
   seeds
 }
 
-spec fn has_descended(later: Island, earlier: Island) -> Bool {
+// The spots where the seeds of a plant on `parent` fall this year.
+fn Weather.seedfall(self, parent: Spot, species: Species) -> List<Spot> {
+  claim every spot in result { grid.distance(parent, spot) == 1 }
+
+  var rng = @dice(:spreading, parent), spots = List<Spot>()
+  for neighbor in grid.neighbors(parent) {
+    if happens(edit rng, species.spread) { spots.push(neighbor) }
+  }
+
+  spots
+}
+
+// Whether a plant on `parent` drops a seed on `spot` this year, and that could grow there.
+spec fn can_seed(island: Island, weather: Weather, parent: Spot, spot: Spot) -> Bool {
+  island.species_at(parent) is some(species)
+    and grid.distance(parent, spot) == 1
+    and island.has_room_for(species, spot)
+    and weather.seedfall(parent, species).has(spot)
+}
+
+// Each plant stood on its spot already, or arrived on that very spot, or is of the same colony as
+// the plant beside it whose seed fell there.
+spec fn has_descended(later: Island, earlier: Island, weather: Weather) -> Bool {
   every spot in 0..grid.spot_count {
     if later.plants[spot] is some(colony) {
-      colony >= earlier.arrivals.size or earlier.plants.has(colony)
+      if earlier.plants[spot] is not none {
+        earlier.plants[spot] == colony
+      } else if colony >= earlier.arrivals.size {
+        later.arrivals[colony].spot == spot
+      } else {
+        any parent in 0..grid.spot_count {
+          earlier.plants[parent] == colony and can_seed(earlier, weather, parent, spot)
+        }
+      }
     }
   }
 }
 
 fn sow(edit island: Island, seeds: [Seed]) {
-  claim island.has_grown_from(old island)
+  claim island.has_grown_from(old island) and island.soils == old island.soils
   claim every at in (old island.arrivals).size..island.arrivals.size {
     seeds.has(island.arrivals[at])
   }
 
-  claim has_descended(island, old island)
+  // A spot only changes if it was bare, and a new colony is founded there.
+  claim every spot in 0..grid.spot_count {
+    island.plants[spot] == (old island.plants)[spot]
+      or ((old island.plants)[spot] is none
+        and island.plants[spot] is some(colony)
+        and colony >= (old island.arrivals).size
+        and island.arrivals[colony].spot == spot)
+  }
 
   for seed in seeds { island.arrive(seed) }
 }
 
 fn spread(edit island: Island, parents: [Spot], weather: Weather) {
+  proved require every parent in parents { island.plants[parent] is not none }
   claim island.has_grown_from(old island) and island.arrivals == old island.arrivals
-  claim has_descended(island, old island)
+  claim island.soils == old island.soils
+
+  // A new plant is of the colony of a parent whose seed fell there.
+  claim every spot in 0..grid.spot_count {
+    island.plants[spot] == (old island.plants)[spot] or any parent in parents {
+      can_seed(old island, weather, parent, spot)
+        and island.plants[spot] == (old island.plants)[parent]
+    }
+  }
+
+  // Wherever a seed falls that can grow, there's a plant.
+  claim every parent in parents {
+    every spot in 0..grid.spot_count {
+      if can_seed(old island, weather, parent, spot) { island.plants[spot] is not none }
+    }
+  }
 
   for parent in parents {
     species = island.species_at(parent) else panic("nothing dies before it has set seed")
-    var rng = weather.dice(:spreading, parent)
-    for neighbor in grid.neighbors(parent) {
-      if happens(edit rng, species.spread) { island.spread(parent, neighbor) }
-    }
+    for spot in weather.seedfall(parent, species) { island.spread(parent, spot) }
   }
 }
 
@@ -97,7 +147,14 @@ fn spread(edit island: Island, parents: [Spot], weather: Weather) {
 // ledges.
 fn age(edit island: Island, grown: [Spot], weather: Weather) {
   claim island.has_grown_from(old island) and island.arrivals == old island.arrivals
-  claim has_descended(island, old island)
+
+  // Plants can only die here, and a seedling only does if its soil gets too rich.
+  claim every spot in 0..grid.spot_count {
+    island.plants[spot] == (old island.plants)[spot]
+      or (island.plants[spot] is none
+        and (old island).species_at(spot) is some(species)
+        and (grown.has(spot) or island.soils[spot] > species.soil.1))
+  }
 
   for spot in grown {
     var rng = weather.dice(:weathering, spot)
@@ -126,8 +183,7 @@ pub fn pass(edit island: Island, weather: Weather, dropped: [Seed]) {
     if island.arrivals[at].carrier == :boots { dropped.has(island.arrivals[at]) }
   }
 
-  // No plant comes from nowhere: its colony is new this winter, or had a plant in the summer.
-  claim has_descended(island, old island)
+  claim has_descended(island, old island, weather)
 
   grown = grid.spots_where(spot => island.plants[spot] is not none)
   sow(edit island, dropped)
