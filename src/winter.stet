@@ -99,10 +99,31 @@ spec fn has_descended(later: Island, earlier: Island, weather: Weather) -> Bool 
   }
 }
 
+// The seeds that take root, in order: each that has room, unless an earlier one took its spot.
+pub spec fn rooted(island: Island, seeds: [Seed]) -> [Seed] {
+  claim every seed in result {
+    seeds.has(seed) and island.has_room_for(seed.species, seed.spot)
+  }
+
+  claim every seed in seeds {
+    if island.has_room_for(seed.species, seed.spot) { result.any(other => other.spot == seed.spot) }
+  }
+
+  seed = seeds.last() else return []
+  earlier = rooted(island, seeds[..seeds.size - 1])
+  is_taken = earlier.any(other => other.spot == seed.spot)
+  if island.has_room_for(seed.species, seed.spot) and not is_taken {
+    earlier + [seed]
+  } else {
+    earlier
+  }
+}
+
 fn sow(edit island: Island, seeds: [Seed]) {
   claim island.has_grown_from(old island) and island.soils == old island.soils
+  claim island.arrivals == old island.arrivals + rooted(old island, seeds)
   claim every at in (old island.arrivals).size..island.arrivals.size {
-    seeds.has(island.arrivals[at])
+    island.plants[island.arrivals[at].spot] == at
   }
 
   // A spot only changes if it was bare, and a new colony is founded there.
@@ -114,7 +135,15 @@ fn sow(edit island: Island, seeds: [Seed]) {
         and island.arrivals[colony].spot == spot)
   }
 
-  for seed in seeds { island.arrive(seed) }
+  for at, seed in seeds {
+    invariant island.arrivals == old island.arrivals + rooted(old island, seeds[..at])
+    invariant every spot in 0..grid.spot_count {
+      is_taken = rooted(old island, seeds[..at]).any(other => other.spot == spot)
+      (island.plants[spot] is not none) == ((old island.plants)[spot] is not none or is_taken)
+    }
+
+    island.arrive(seed)
+  }
 }
 
 fn spread(edit island: Island, parents: [Spot], weather: Weather) {
@@ -178,7 +207,10 @@ fn age(edit island: Island, grown: [Spot], weather: Weather) {
 pub fn pass(edit island: Island, weather: Weather, dropped: [Seed]) {
   claim island.has_grown_from(old island)
 
-  // Nothing is put down to boots but what fell from them.
+  // Each dropped seed that can grow is recorded, and nothing else is put down to boots.
+  spec with_hers = old island.arrivals + rooted(old island, dropped)
+  claim with_hers.is_prefix_of(island.arrivals)
+  claim every at in with_hers.size..island.arrivals.size { island.arrivals[at].carrier != :boots }
   claim every at in (old island.arrivals).size..island.arrivals.size {
     if island.arrivals[at].carrier == :boots { dropped.has(island.arrivals[at]) }
   }

@@ -56,3 +56,20 @@ test "a dropped seed that can't grow changes nothing, and one that can is hers" 
   ])
   expect grid.spots_where(each => island.is_her_doing(each)) == [spot]
 }
+
+test "of several seeds on one spot, the first that can grow there takes it" {
+  var island = untouched(1, 3)
+  spot = grid.spots_where(each => {
+    island.has_room_for(:plantain, each) and island.has_room_for(:cottongrass, each)
+  })[0]
+
+  first = Seed { species: :cottongrass, carrier: :boots, spot, year: 3, source: 7 }
+  pass(edit island, Weather { island_number: 1, year: 3 }, [
+    Seed { ..first, species: :sea_rocket },
+    first,
+    first,
+    Seed { ..first, species: :plantain },
+  ])
+  expect island.arrivals.filter(seed => seed.carrier == :boots) == [first]
+  expect island.species_at(spot) == :cottongrass and island.is_her_doing(spot)
+}
