@@ -1,7 +1,7 @@
 // The game: a botanist's summers on one island. The island itself is private until the end, so the
 // screen can only show what she knows.
 import random
-import ./boots { Boots }
+import ./boots { Boots, Clinging }
 import ./grid { Direction, Spot }
 import ./island { Island, Seed }
 import ./notebook { Notebook, look }
@@ -64,6 +64,16 @@ pub type Expedition {
     if seed.carrier == :boots { @dropped.has(seed) }
   }
 
+  // A seed only falls on the spot that she steps onto, and only if she was warned of it. It's dated
+  // with that summer, and never forgotten.
+  claim every method {
+    (old @dropped).is_prefix_of(@dropped) and every seed in @dropped[(old @dropped).size..] {
+      @place == :ashore(seed.spot)
+        and seed.year == @year
+        and (old @boots).suspects.has(seed.species)
+    }
+  }
+
   // Soil never gets poorer, and the record of arrivals is only ever added to.
   claim every method { @island.has_grown_from(old @island) }
 
@@ -77,6 +87,10 @@ pub type Expedition {
 
   // She only gets more time in a new year.
   claim every method { @minutes_left <= old @minutes_left or @year > old @year }
+
+spec fn Expedition.carried_or_dropped(self, kind: Clinging) -> Int {
+  @boots.count_of(kind) + boots.count_fallen(@dropped, kind)
+}
 
 pub fn Expedition.new(island_number: Int) -> Expedition {
   var rng = random.stream(island_number, -1)  // The weather's streams start at 0.
@@ -107,6 +121,8 @@ pub fn Expedition.has_recorded(self, species: Species) -> Bool {
 
 pub fn Expedition.land(edit self, side: Direction) -> Finding {
   claim fails == (old @place is not :on_boat)
+  claim if fails { identical(self, old self) } else { @place == :ashore(@landing(side)) }
+  claim @dropped == old @dropped and @minutes_left == old @minutes_left
 
   if @place is not :on_boat { fail Refusal.wrong_place }
   @visit(@landing(side))
@@ -125,6 +141,17 @@ pub fn Expedition.walk(edit self, direction: Direction) -> Finding {
 
   claim if fails { identical(self, old self) } else { @minutes_left < old @minutes_left }
   claim if (old @boots).suspects.is_empty() { @dropped == old @dropped }
+
+  // Every seed that leaves her boots is added to `dropped`. The only one that she can gain is from
+  // the plant that she steps on.
+  claim if succeeds { Boots.shed.calls.size == 1 }
+  claim every Boots.shed returned fallen { @dropped == old @dropped + fallen }
+  claim every kind: Clinging {
+    gained = @carried_or_dropped(kind) - (old self).carried_or_dropped(kind)
+    is_underfoot =
+      @place is :ashore(spot) and kind.source == spot and @island.species_at(spot) == kind.species
+    gained == 0 or (gained == 1 and is_underfoot)
+  }
 
   :ashore(here) = @place else fail Refusal.wrong_place
   next = grid.beside(here, direction) else fail Refusal.water
