@@ -74,6 +74,11 @@ pub type Expedition {
     }
   }
 
+  // So the seeds that are dated with this year are just those that have fallen since she landed.
+  claim every seed in @dropped {
+    seed.year < @year or (seed.year == @year and @place is :ashore(_))
+  }
+
   // Soil never gets poorer, and the record of arrivals is only ever added to.
   claim every method { @island.has_grown_from(old @island) }
 
@@ -185,12 +190,26 @@ pub fn Expedition.clean_boots(edit self) -> Size {
 
 // The boat fetches her from wherever she is. It's back in a year, unless this was her last summer.
 pub fn Expedition.sail_home(edit self) {
+  claim fails == (old @place is not :ashore(_))
+  claim if fails { identical(self, old self) }
+
+  // This summer's seeds are sown, and no others, however many winters pass.
+  spec summer = (old @dropped).filter(seed => seed.year == old @year)
+  claim if succeeds { winter.has_sown(@island, old @island, summer) }
+
   if @place is not :ashore(_) { fail Refusal.wrong_place }
 
   is_last = @year == last_year
   @place = if is_last { :retired } else { :on_boat }
   next_year = if is_last { final_map_year } else { @year + 1 }
   for year in @year..next_year {
+    invariant if year == @year {
+      @island == old @island
+    } else {
+      winter.has_sown(@island, old @island, summer)
+    }
+
+    prove if year > @year { @dropped.filter(seed => seed.year == year).is_empty() }
     weather = Weather { island_number: @island_number, year }
     winter.pass(edit @island, weather, @dropped.filter(seed => seed.year == year))
   }

@@ -119,6 +119,13 @@ pub spec fn rooted(island: Island, seeds: [Seed]) -> [Seed] {
   }
 }
 
+// The record has gained each dropped seed that could take root, once, and then only wild arrivals.
+pub spec fn has_sown(later: Island, earlier: Island, dropped: [Seed]) -> Bool {
+  with_hers = earlier.arrivals + rooted(earlier, dropped)
+  with_hers.is_prefix_of(later.arrivals)
+    and every at in with_hers.size..later.arrivals.size { later.arrivals[at].carrier != :boots }
+}
+
 fn sow(edit island: Island, seeds: [Seed]) {
   claim island.has_grown_from(old island) and island.soils == old island.soils
   claim island.arrivals == old island.arrivals + rooted(old island, seeds)
@@ -207,10 +214,7 @@ fn age(edit island: Island, grown: [Spot], weather: Weather) {
 pub fn pass(edit island: Island, weather: Weather, dropped: [Seed]) {
   claim island.has_grown_from(old island)
 
-  // Each dropped seed that can grow is recorded, and nothing else is put down to boots.
-  spec with_hers = old island.arrivals + rooted(old island, dropped)
-  claim with_hers.is_prefix_of(island.arrivals)
-  claim every at in with_hers.size..island.arrivals.size { island.arrivals[at].carrier != :boots }
+  claim has_sown(island, old island, dropped)
   claim every at in (old island.arrivals).size..island.arrivals.size {
     if island.arrivals[at].carrier == :boots { dropped.has(island.arrivals[at]) }
   }
