@@ -90,14 +90,21 @@ pub type Expedition {
   }
   claim if @place is :ashore(spot) { @notebook.entries[spot] == look(@island, spot, @year) }
 
-  // She only gets more time in a new year.
+  // She only gets more time in a new year, and the years run out.
   claim every method { @minutes_left <= old @minutes_left or @year > old @year }
+  claim every method except [sail_home] { @year == old @year and @island == old @island }
+  claim if @place is :retired { @year == final_map_year } else { first_year <= @year <= last_year }
 
 spec fn Expedition.carried_or_dropped(self, kind: Clinging) -> Int {
   @boots.count_of(kind) + boots.count_fallen(@dropped, kind)
 }
 
 pub fn Expedition.new(island_number: Int) -> Expedition {
+  claim result.island_number == island_number and result.year == first_year
+  claim result.place is :on_boat and result.minutes_left == minutes_per_summer
+  claim result.dropped.is_empty() and result.records.is_empty()
+  claim every entry in result.notebook.entries { entry is none }
+
   var rng = random.stream(island_number, -1)  // The weather's streams start at 0.
   island = winter.untouched(island_number, first_year)
   boots = Boots.from_mainland(edit rng)
@@ -177,7 +184,11 @@ pub fn Expedition.clean_boots(edit self) -> Size {
   claim if fails {
     identical(self, old self)
   } else {
-    @boots.is_seedless() and @minutes_left < old @minutes_left and @dropped == old @dropped
+    @boots.is_seedless()
+      and @boots.suspects.is_empty()
+      and @dropped == old @dropped
+      and @minutes_left == old @minutes_left - 60
+      and @place == old @place
   }
 
   if @place is not :ashore(_) { fail Refusal.wrong_place }
@@ -191,7 +202,13 @@ pub fn Expedition.clean_boots(edit self) -> Size {
 // The boat fetches her from wherever she is. It's back in a year, unless this was her last summer.
 pub fn Expedition.sail_home(edit self) {
   claim fails == (old @place is not :ashore(_))
-  claim if fails { identical(self, old self) }
+  claim if fails {
+    identical(self, old self)
+  } else if old @year == last_year {
+    @place is :retired
+  } else {
+    @place is :on_boat and @year == old @year + 1 and @minutes_left == minutes_per_summer
+  }
 
   // This summer's seeds are sown, and no others, however many winters pass.
   spec summer = (old @dropped).filter(seed => seed.year == old @year)
@@ -230,6 +247,8 @@ pub fn Expedition.verdict(self) -> Verdict? {
 }
 
 fn Expedition.visit(edit self, spot: Spot) -> Finding {
+  proved require @place is not :retired
+
   finding = @finding_at(spot)
   if finding is :new_plant(species) | :new_species(species) {
     @records.push(Record { species, is_her_doing: @island.is_her_doing(spot) })
