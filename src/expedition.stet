@@ -58,6 +58,8 @@ pub type Expedition {
   records: List<Record> = [],
   rng: random.Rng,
 }
+  claim if @place is :retired { @year == final_map_year } else { first_year <= @year <= last_year }
+
   // What fell from her boots is put down to her, and nothing else is.
   claim every seed in @dropped { seed.carrier == :boots }
   claim every seed in @island.arrivals {
@@ -79,6 +81,9 @@ pub type Expedition {
     seed.year < @year or (seed.year == @year and @place is :ashore(_))
   }
 
+  // Until a seed of hers takes root, the island is just as it would have been without her.
+  claim if not @island.has_her_colony() { winter.is_untouched(@island, @island_number, @year) }
+
   // Soil never gets poorer, and the record of arrivals is only ever added to.
   claim every method { @island.has_grown_from(old @island) }
 
@@ -93,7 +98,6 @@ pub type Expedition {
   // She only gets more time in a new year, and the years run out.
   claim every method { @minutes_left <= old @minutes_left or @year > old @year }
   claim every method except [sail_home] { @year == old @year and @island == old @island }
-  claim if @place is :retired { @year == final_map_year } else { first_year <= @year <= last_year }
 
 spec fn Expedition.carried_or_dropped(self, kind: Clinging) -> Int {
   @boots.count_of(kind) + boots.count_fallen(@dropped, kind)
@@ -226,9 +230,13 @@ pub fn Expedition.sail_home(edit self) {
       winter.has_sown(@island, old @island, summer)
     }
 
-    prove if year > @year { @dropped.filter(seed => seed.year == year).is_empty() }
+    invariant if not @island.has_her_colony() { winter.is_untouched(@island, @island_number, year) }
+
     weather = Weather { island_number: @island_number, year }
-    winter.pass(edit @island, weather, @dropped.filter(seed => seed.year == year))
+    seeds = @dropped.filter(seed => seed.year == year)
+    prove if year > @year { seeds.is_empty() }
+    proof winter.stays_untouched(@island, @island_number, year, seeds)
+    winter.pass(edit @island, weather, seeds)
   }
 
   @year = next_year

@@ -55,6 +55,9 @@ pub fn Island.is_her_doing(self, spot: Spot) -> Bool {
   @plants[spot] is some(colony) and @arrivals[colony].carrier == :boots
 }
 
+// Whether a seed off her boots has ever taken root, even if its line has died out.
+pub spec fn Island.has_her_colony(self) -> Bool { @arrivals.any(seed => seed.carrier == :boots) }
+
 pub fn Island.has_room_for(self, species: Species, spot: Spot) -> Bool {
   claim result
     == (@terrain.ground(spot) != :sea

@@ -129,6 +129,7 @@ pub spec fn has_sown(later: Island, earlier: Island, dropped: [Seed]) -> Bool {
 fn sow(edit island: Island, seeds: [Seed]) {
   claim island.has_grown_from(old island) and island.soils == old island.soils
   claim island.arrivals == old island.arrivals + rooted(old island, seeds)
+  claim if rooted(old island, seeds).is_empty() { island == old island }
   claim every at in (old island.arrivals).size..island.arrivals.size {
     island.plants[island.arrivals[at].spot] == at
   }
@@ -228,11 +229,42 @@ pub fn pass(edit island: Island, weather: Weather, dropped: [Seed]) {
   age(edit island, grown, weather)
 }
 
+// `pass` as a function of the island, which a claim can call.
+fn passed(take island: Island, weather: Weather, dropped: [Seed]) -> Island {
+  claim if rooted(island, dropped).first() is some(seed) { result.arrivals.has(seed) }
+
+  pass(edit island, weather, dropped)
+  island
+}
+
 // The island after this many years with nobody on it.
 pub fn untouched(island_number: Int, years: Size) -> Island {
   claim every seed in result.arrivals { seed.carrier != :boots }
 
-  var island = Island.new(Terrain.new(island_number))
-  for year in 0..years { pass(edit island, Weather { island_number, year }, []) }
-  island
+  if years == 0 { return Island.new(Terrain.new(island_number)) }
+  year = years - 1
+  passed(untouched(island_number, year), Weather { island_number, year }, [])
+}
+
+pub spec fn is_untouched(island: Island, island_number: Int, years: Size) -> Bool {
+  if untouched(island_number, years) returns wild { island == wild }
+}
+
+// A winter in which none of her seeds takes root is just like one without her.
+pub proof fn stays_untouched(island: Island, island_number: Int, year: Size, dropped: [Seed]) {
+  claim if Size.of(year + 1) is some(next_year)
+      and is_untouched(island, island_number, year)
+      and dropped.all(seed => seed.carrier == :boots)
+      and passed(island, Weather { island_number, year }, dropped) returns later
+      and not later.has_her_colony() {
+    is_untouched(later, island_number, next_year)
+  }
+
+  unrooted_seeds_change_nothing(island, Weather { island_number, year }, dropped)
+}
+
+proof fn unrooted_seeds_change_nothing(island: Island, weather: Weather, dropped: [Seed]) {
+  claim if rooted(island, dropped).is_empty() {
+    passed(island, weather, dropped) == passed(island, weather, [])
+  }
 }
