@@ -2,7 +2,7 @@
 import ./expedition { Expedition, Finding, Refusal }
 import ./grid { Direction, Spot }
 import ./species { Carrier }
-import ./verdict { Blame, Verdict }
+import ./verdict { Blame, Verdict, is_exact_blame }
 import ./winter
 
 // The calendar year of the eruption.
@@ -20,9 +20,22 @@ pub table Page | title: Str {
 }
 
 // The last screen. `blames` has her colonies, the largest first, and `selected` is one of those.
-pub data Reveal { verdict: Verdict, blames: List<Blame>, selected: Size = 0, page: Page = :blame }
+pub type Reveal {
+  pub readonly verdict: Verdict,
+  pub readonly blames: List<Blame>,
+  pub readonly selected: Size = 0,
+  pub readonly page: Page = :blame,
+}
+  claim is_exact_blame(@blames, @verdict.island)
+  claim every at in 1..@blames.size { @blames[at - 1].plants >= @blames[at].plants }
+
+  // With no colony selected, the screen says that none of her seeds took root.
+  claim @selected < @blames.size or @blames.is_empty()
+  claim every method { @verdict == old @verdict }
 
 fn Reveal.new(take verdict: Verdict) -> Reveal {
+  claim result.verdict == verdict
+
   blames = verdict.blames.sorted_by(blame => -blame.plants)
   Reveal { verdict, blames }
 }
@@ -33,6 +46,8 @@ pub fn Reveal.turn_page(edit self, pages: Int) {
 
 // Choosing another colony turns to the page that shows it.
 pub fn Reveal.select(edit self, colony: Size) {
+  proved require colony < @blames.size
+
   if colony != @selected { (@selected, @page) = (colony, :blame) }
 }
 
@@ -93,6 +108,9 @@ pub fn App.call_boat(edit self) {
 }
 
 pub fn App.sail_home(edit self) {
+  // The last voyage brings up the final map, with the expedition's own verdict.
+  claim if (old @trip).place is :ashore(_) { @final?.verdict == @trip.verdict() }
+
   @mode = :playing
   @trip.sail_home() catch refusal { return @refuse(refusal) }
   @final = @trip.verdict().map(verdict => Reveal.new(verdict))

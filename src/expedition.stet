@@ -248,6 +248,21 @@ pub fn Expedition.sail_home(edit self) {
 // The truth comes out only once she has retired.
 pub fn Expedition.verdict(self) -> Verdict? {
   claim (result is not none) == (@place is :retired)
+  claim if result is some(outcome) {
+    outcome.island == @island
+      and outcome.untouched == winter.untouched(@island_number, @year)
+      and outcome.records == @records
+      and outcome.seeds_dropped == @dropped.size
+  }
+
+  // She's never blamed for a seed that she didn't drop, or cleared when she changed the island.
+  claim if result is some(outcome) {
+    every blame in outcome.blames { @dropped.has(blame.founder) }
+  }
+
+  claim if result is some(outcome) {
+    outcome.blames.is_empty() == (outcome.island == outcome.untouched)
+  }
 
   if @place is not :retired { return none }
   untouched = winter.untouched(@island_number, final_map_year)

@@ -13,12 +13,25 @@ pub data Record { species: Species, is_her_doing: Bool }
 pub data Blame { colony: Colony, founder: Seed, plants: Size }
 
 // `untouched` is the island as it would be if she had never come.
-pub data Verdict {
-  island: Island,
-  untouched: Island,
-  blames: List<Blame>,
-  records: List<Record>,
-  seeds_dropped: Size,
+pub type Verdict {
+  pub readonly island: Island,
+  pub readonly untouched: Island,
+  pub readonly blames: List<Blame>,
+  pub readonly records: List<Record>,
+  pub readonly seeds_dropped: Size,
+}
+  claim is_exact_blame(@blames, @island)
+
+// Each colony that came by boots is listed once, with all of its plants, and no other is.
+pub spec fn is_exact_blame(blames: [Blame], island: Island) -> Bool {
+  (every colony, founder in island.arrivals {
+    blames.count(blame => blame.colony == colony) == if founder.carrier == :boots { 1 } else { 0 }
+  })
+    and every blame in blames {
+      blame.colony < island.arrivals.size
+        and blame.founder == island.arrivals[blame.colony]
+        and blame.plants == island.plants.count(plant => plant == blame.colony)
+    }
 }
 
 pub fn Verdict.new(
@@ -27,22 +40,16 @@ pub fn Verdict.new(
   take records: List<Record>,
   seeds_dropped: Size,
 ) -> Verdict {
+  claim result.island == island and result.untouched == untouched
+  claim result.records == records and result.seeds_dropped == seeds_dropped
+
   blames = blames_on(island)
   Verdict { island, untouched, blames, records, seeds_dropped }
 }
 
 // Her colonies, the oldest first.
 fn blames_on(island: Island) -> List<Blame> {
-  // Each colony that came by boots is listed once, with all of its plants, and no other is.
-  claim every colony, founder in island.arrivals {
-    result.count(blame => blame.colony == colony) == if founder.carrier == :boots { 1 } else { 0 }
-  }
-
-  claim every blame in result {
-    blame.colony < island.arrivals.size
-      and blame.founder == island.arrivals[blame.colony]
-      and blame.plants == island.plants.count(plant => plant == blame.colony)
-  }
+  claim is_exact_blame(result, island)
 
   var blames = List<Blame>()
   for colony, founder in island.arrivals {
