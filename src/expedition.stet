@@ -95,6 +95,21 @@ pub type Expedition {
   }
   claim if @place is :ashore(spot) { @notebook.entries[spot] == look(@island, spot, @year) }
 
+  // She gains a record just when the plant underfoot is new to the notebook, and it's struck out
+  // just if that plant descends from a seed off her boots.
+  claim every method {
+    if @place is :ashore(spot)
+        and @island.plants[spot] is some(colony)
+        and (old @notebook).plant_at(spot) != @island.arrivals[colony].species {
+      founder = @island.arrivals[colony]
+      @records
+        == old @records
+          + [Record { species: founder.species, is_her_doing: founder.carrier == :boots }]
+    } else {
+      @records == old @records
+    }
+  }
+
   // She only gets more time in a new year, and the years run out.
   claim every method { @minutes_left <= old @minutes_left or @year > old @year }
   claim every method except [sail_home] { @year == old @year and @island == old @island }

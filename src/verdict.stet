@@ -21,6 +21,7 @@ pub type Verdict {
   pub readonly seeds_dropped: Size,
 }
   claim is_exact_blame(@blames, @island)
+  claim @blames.sum(blame => blame.plants) == count_hers(@island, @island.arrivals.size)
 
 // Each colony that came by boots is listed once, with all of its plants, and no other is.
 pub spec fn is_exact_blame(blames: [Blame], island: Island) -> Bool {
@@ -32,6 +33,15 @@ pub spec fn is_exact_blame(blames: [Blame], island: Island) -> Bool {
         and blame.founder == island.arrivals[blame.colony]
         and blame.plants == island.plants.count(plant => plant == blame.colony)
     }
+}
+
+// The living plants that came by boots, among the oldest `colonies`.
+pub spec fn count_hers(island: Island, colonies: Int) -> Int {
+  island.plants.count(
+    plant => plant is some(colony)
+      and colony < colonies
+      and island.arrivals.get(colony)?.carrier == :boots
+  )
 }
 
 pub fn Verdict.new(
@@ -50,9 +60,12 @@ pub fn Verdict.new(
 // Her colonies, the oldest first.
 fn blames_on(island: Island) -> List<Blame> {
   claim is_exact_blame(result, island)
+  claim result.sum(blame => blame.plants) == count_hers(island, island.arrivals.size)
 
   var blames = List<Blame>()
   for colony, founder in island.arrivals {
+    invariant blames.sum(blame => blame.plants) == count_hers(island, colony)
+
     if founder.carrier == :boots {
       blames.push(Blame { colony, founder, plants: island.plants.count(plant => plant == colony) })
     }
@@ -63,7 +76,11 @@ fn blames_on(island: Island) -> List<Blame> {
 
 pub fn Verdict.all_plants(self) -> Size { @island.plants.count(plant => plant is not none) }
 
-pub fn Verdict.her_plants(self) -> Int { @blames.sum(blame => blame.plants) }
+pub fn Verdict.her_plants(self) -> Int {
+  claim result == range_list(0, grid.spot_count).count(spot => @island.is_her_doing(spot))
+
+  @blames.sum(blame => blame.plants)
+}
 
 pub fn Verdict.wild_records(self) -> Size { @records.count(record => not record.is_her_doing) }
 
