@@ -84,6 +84,8 @@ pub type Expedition {
   // Until a seed of hers takes root, the island is just as it would have been without her.
   claim if not @island.has_her_colony() { winter.is_untouched(@island, @island_number, @year) }
 
+  claim every method { @island_number == old @island_number }
+
   // Soil never gets poorer, and the record of arrivals is only ever added to.
   claim every method { @island.has_grown_from(old @island) }
 
@@ -232,6 +234,12 @@ pub fn Expedition.sail_home(edit self) {
   // This summer's seeds are sown, and no others, however many winters pass.
   spec summer = (old @dropped).filter(seed => seed.year == old @year)
   claim if succeeds { winter.has_sown(@island, old @island, summer) }
+  claim if succeeds and @place is :on_boat {
+    winter.has_descended(@island, old @island, Weather {
+      island_number: @island_number,
+      year: old @year,
+    })
+  }
 
   if @place is not :ashore(_) { fail Refusal.wrong_place }
 

@@ -24,6 +24,13 @@ pub fn spot_at(x: Int, y: Int) -> Spot? {
 }
 
 pub fn beside(spot: Spot, direction: Direction) -> Spot? {
+  claim match direction {
+    :north => result == if spot >= width { spot - width } else { none }
+    :east => result == if spot % width < width - 1 { spot + 1 } else { none }
+    :south => result == if spot + width < spot_count { spot + width } else { none }
+    :west => result == if spot % width > 0 { spot - 1 } else { none }
+  }
+
   spot_at(column(spot) + direction.dx, row(spot) + direction.dy)
 }
 
@@ -33,6 +40,8 @@ pub fn neighbors(spot: Spot) -> List<Spot> {
 
 // The number of steps from one spot to another.
 pub fn distance(from: Spot, to: Spot) -> Int {
+  claim (result == 1) == any direction: Direction { beside(from, direction) == to }
+
   (column(from) - column(to)).abs() + (row(from) - row(to)).abs()
 }
 

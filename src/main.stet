@@ -7,7 +7,15 @@ import screen_io { ScreenIo }
 import terminal
 import extra/term_ui as ui
 import ./app { App }
+import ./island { Island }
 import ./view
+import ./winter
+
+// Only a winter changes an island, so what's proved of a winter covers every change.
+claim never uses Island.arrive except [winter.pass]
+claim never uses Island.spread except [winter.pass]
+claim never uses Island.enrich except [winter.pass]
+claim never uses Island.wither except [winter.pass]
 
 // Survey a newborn island, and try not to change what grows there.
 data Options {

@@ -83,7 +83,7 @@ spec fn can_seed(island: Island, weather: Weather, parent: Spot, spot: Spot) -> 
 
 // Each plant stood on its spot already, or arrived on that very spot, or is of the same colony as
 // the plant beside it whose seed fell there.
-spec fn has_descended(later: Island, earlier: Island, weather: Weather) -> Bool {
+pub spec fn has_descended(later: Island, earlier: Island, weather: Weather) -> Bool {
   every spot in 0..grid.spot_count {
     if later.plants[spot] is some(colony) {
       if earlier.plants[spot] is not none {
