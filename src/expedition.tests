@@ -137,3 +137,38 @@ test "a careless one changes it, but only once a seed of hers has taken root" {
 
   expect trip.island.arrivals.any(seed => seed.carrier == :boots)
 }
+
+test "the island is what the winters make of each summer's seeds" (island_number: u32) {
+  var trip = Expedition.new(island_number), rng = random.new(island_number)
+  var model = Island.new(Terrain.new(island_number))
+  for year in 0..12 {
+    var seeds = List<Seed>()
+    if 2 <= year <= 9 {
+      expect trip.year == year and trip.island == model and trip.verdict() is none
+      expect trip.boots.suspects == [:plantain] and trip.minutes_left == 24 * 60
+
+      earlier_seeds = trip.dropped.size
+      _ = trip.land(Direction.all[rng.below(4)])
+      trip.wander(edit rng, is_careful: rng.below(4) == 0)
+      seeds.extend(trip.dropped[earlier_seeds..])
+      trip.sail_home()
+    }
+
+    winter.pass(edit model, Weather { island_number, year }, seeds)
+  }
+
+  expect trip.verdict()?.island == model
+}
+
+test "she glimpses eight steps around her from the crater rim" {
+  var trip = landed(2, :west)
+  for _ in 0..7 {
+    trip.sail_home()
+    _ = trip.land(:west)
+  }
+
+  while trip.ground(trip.here()) != :crater { _ = trip.walk(:east) }
+  unseen =
+    grid.spots_where(spot => trip.island.plants[spot] is not none and not trip.glimpses.has(spot))
+  expect unseen.map(spot => grid.distance(spot, trip.here())).min() == 9
+}

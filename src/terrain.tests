@@ -34,3 +34,28 @@ test "the shore is saltiest, and the middle has no salt" {
 test "the seed decides the island" {
   expect Terrain.new(1) == Terrain.new(1) and Terrain.new(1) != Terrain.new(2)
 }
+
+test "any island has sea all around it, and can be walked from any landing" (island_number: u32) {
+  terrain = Terrain.new(island_number)
+  land = grid.spots_where(spot => terrain.is_land(spot))
+  expect land.all(spot => grid.neighbors(spot).size == 4)
+  for side in Direction.all {
+    expect grid.beside(terrain.landing(side), side) is some(mooring)
+      and not terrain.is_land(mooring)
+    expect reachable_from(terrain, terrain.landing(side)) == Set.of(land)
+  }
+}
+
+test "salt is 3 at the shore, and then 2, 1, 1 and 0" (island_number: u32) {
+  terrain = Terrain.new(island_number)
+  var wet = Set.of(grid.spots_where(spot => not terrain.is_land(spot)))
+  for salt in [3, 2, 1, 1] {
+    ring = grid.spots_where(
+      spot => not wet.has(spot) and grid.neighbors(spot).any(near => wet.has(near))
+    )
+    expect ring.all(spot => terrain.salt(spot) == salt)
+    wet.extend(ring)
+  }
+
+  expect grid.spots_where(spot => not wet.has(spot) and terrain.salt(spot) != 0).is_empty()
+}

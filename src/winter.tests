@@ -73,3 +73,71 @@ test "of several seeds on one spot, the first that can grow there takes it" {
   expect island.arrivals.filter(seed => seed.carrier == :boots) == [first]
   expect island.species_at(spot) == :cottongrass and island.is_her_doing(spot)
 }
+
+test "a seed of hers changes nothing farther off than a step for each winter" (
+  island_number: u32,
+  choice: u8,
+) {
+  var wild = untouched(island_number, 3)
+  var island = copy wild
+  spots = grid.spots_where(spot => wild.has_room_for(:moss, spot))
+  start = spots[choice % spots.size]
+  for year in 3..12 {
+    seed = Seed { species: :moss, carrier: :boots, spot: start, year }
+    pass(edit island, Weather { island_number, year }, if year == 3 { [seed] } else { [] })
+    pass(edit wild, Weather { island_number, year }, [])
+    changed = grid.spots_where(spot => {
+      island.is_her_doing(spot)
+        or island.species_at(spot) != wild.species_at(spot)
+        or island.soils[spot] != wild.soils[spot]
+    })
+
+    expect changed.all(spot => grid.distance(start, spot) <= year - 3)
+  }
+
+  expect island.arrivals.count(seed => seed.carrier == :boots) == 1
+}
+
+test "no two years, purposes or spots share their dice" {
+  var throws = Set<u64>()
+  for year in 0..12 {
+    for purpose in Purpose.all {
+      for spot in 0..grid.spot_count {
+        var rng = Weather { island_number: 1, year }.dice(purpose, spot)
+        throws.add(rng.next())
+      }
+    }
+  }
+
+  expect throws.size == 12 * 3 * grid.spot_count
+}
+
+test "bare ground with no plant beside it only gets richer where gulls nest" {
+  island_number = each(0..10)
+  var island = untouched(island_number, 0)
+  for year in 0..12 {
+    before = copy island
+    pass(edit island, Weather { island_number, year }, [])
+    for spot in 0..grid.spot_count {
+      if (grid.neighbors(spot) + [spot]).any(near => before.plants[near] is not none) { continue }
+      has_gulls = year >= 3 and island.terrain.ground(spot) == :ledges
+      expect island.soils[spot] == min(before.soils[spot] + if has_gulls { 1 } else { 0 }, 9)
+    }
+  }
+}
+
+test "storms kill about 8 in 100 grown plants" {
+  var grown = 0, killed = 0
+  for island_number in 0..30 {
+    before = untouched(island_number, 11)
+    after = passed(before, Weather { island_number, year: 11 }, [])
+    for spot in planted(before) {
+      species = before.species_at(spot) else panic("it's planted")
+      if after.soils[spot] > species.soil.1 { continue }
+      grown += 1
+      if after.plants[spot] is none { killed += 1 }
+    }
+  }
+
+  expect 6 * grown < 100 * killed < 10 * grown
+}
