@@ -1,5 +1,7 @@
 // A Session runs the view with no terminal.
 import random
+import ./grid { Spot }
+import ./winter
 
 type Player { app: App, session: ui.Session }
 
@@ -13,7 +15,13 @@ fn Player.press(edit self, keys: Str) -> Text {
   @session.render((edit provider) => with ui.View = edit provider { show(edit @app) }).text()
 }
 
+// The two characters that the map has for a spot.
+fn cell_at(screen: Str, spot: Spot) -> Text {
+  screen.lines()[1 + grid.row(spot)].pad_end(chart.columns)[2 * grid.column(spot)..][..2]
+}
+
 const up = "\x1b[A"
+const down = "\x1b[B"
 const right = "\x1b[C"
 
 test "she lands, walks to a plant, records it and cleans her boots" {
@@ -93,8 +101,7 @@ test "the final map marks each plant that she caused, and no other" {
 
   for spot in 0..grid.spot_count {
     species = island.species_at(spot) else continue
-    cell = screen.lines()[1 + grid.row(spot)][2 * grid.column(spot)..][..2]
-    expect cell.contains(
+    expect cell_at(screen, spot).contains(
       if island.is_her_doing(spot) { species.letter } else { species.letter.lower_ascii() }
     )
   }
@@ -161,4 +168,130 @@ test "under any keys, nothing is cut off, and the notebook changes only under he
       expect rewritten.all(spot => trip.place == :ashore(spot))
     }
   }
+}
+
+fn any_arrow(edit rng: random.Rng) -> Str { rng.choice(["h", "j", "k", "l"]) else panic("four") }
+
+// What the screen said while she stood on a spot. Bare ground has no `letter`.
+data Sighting { line: Text, letter: Text }
+
+test "the screen keeps what she saw at each spot, through every winter" {
+  var player = Player(each(0..4)), rng = random.new(player.app.trip.island_number)
+  var sightings = Map<Spot, Sighting>()
+  for _ in 0..8 {
+    _ = player.press("{any_arrow(edit rng)}\r")
+    for step in 0..30 {
+      screen = player.press(if step == 0 { "" } else { any_arrow(edit rng) })
+      here = player.app.focus()
+      sightings[here] = Sighting {
+        line: screen.lines()[grid.height + 2].trim(),
+        letter: cell_at(screen, here)[1..].trim(),
+      }
+    }
+
+    var screen = player.press("\ry")
+    if player.app.final is not none { screen = player.press("h") }  // the notebook's page
+    for spot, sighting in sightings {
+      expect field_notes.entry_line(player.app.trip, spot) == sighting.line
+      cell = cell_at(screen, spot)
+      if not sighting.letter.is_empty() {
+        expect cell == "{sighting.letter.lower_ascii()} "
+      } else if not (cell == "? " and player.app.trip.glimpses.has(spot)) {
+        expect cell[..1] == chart.ground_tile(player.app.trip.ground(spot)).text[..1]
+        expect sighting.line.contains("soil {cell[1..]},")
+      }
+    }
+  }
+
+  expect sightings.any((_, sighting) => not sighting.letter.is_empty())
+}
+
+test "a player who only steps when the screen says that her boots are clean drops nothing" {
+  var player = Player(each(0..4)), rng = random.new(player.app.trip.island_number)
+  for _ in 0..8 {
+    var screen = player.press("{any_arrow(edit rng)}\r")
+    for _ in 0..40 {
+      is_clean = screen.contains("Your boots are clean")
+      expect is_clean != screen.contains("Your boots may carry")
+      screen = player.press(if is_clean { any_arrow(edit rng) } else { "c" })
+    }
+
+    _ = player.press("\r")
+    if player.app.mode is :asking_to_sail { _ = player.press("y") }
+  }
+
+  expect player.press("").contains("Not one seed fell") and player.app.trip.record_count() > 0
+  expect player.press("l").contains("different, at 0 spots")
+}
+
+test "seeds that fall where they can't grow leave the island as it would have been" {
+  var player = Player()
+  _ = player.press("\r{"lh".repeat(6)}\ry")  // It's too salty here for the harbor's plantain.
+  screen = player.finish("")
+  expect screen.contains("You caused no colonies.") and screen.contains("and none took root")
+  other = player.press("l")
+  expect other.contains("different, at 0 spots")
+  expect grid.spots_where(spot => cell_at(screen, spot) != cell_at(other, spot)).is_empty()
+}
+
+test "each of her colonies can be chosen, and then just its plants are starred" {
+  var player = Player(each(0..6))
+  var screen = player.finish(long_walk)
+  island = copy (player.app.final else panic("the game is over")).verdict.island
+  next_key = each("j", down)
+  var chosen = List<Size>()
+  for _ in 0..island.arrivals.count(seed => seed.carrier == :boots) {
+    final = player.app.final else panic("the game is over")
+    colony = final.blames[final.selected].colony
+    founder = island.arrivals[colony]
+    chosen.push_unique(colony)
+
+    plants = island.plants.count(plant => plant == colony)
+    story = screen.words().list().join(" ")
+    expect story.contains(
+      "In {calendar(founder.year)} you carried a seed of {founder.species.title}"
+    )
+    expect story.contains(
+      "to {grid.label(founder.spot)}. {if plants == 0 { "It took root, but" } else { "Its colony now has {plants} " }}"
+    )
+
+    for spot in 0..grid.spot_count {
+      cell = cell_at(screen, spot)
+      expect cell.starts_with("(") == (spot == founder.spot)
+      if spot == founder.spot { continue }
+      expect cell.ends_with("*") == (island.plants[spot] == colony)
+      expect cell.ends_with("!") == (island.is_her_doing(spot) and island.plants[spot] != colony)
+    }
+
+    screen = player.press(next_key)
+  }
+
+  expect chosen.size == island.arrivals.count(seed => seed.carrier == :boots) and chosen.size > 1
+}
+
+test "the second map shows the island without her, and marks where that differs" {
+  island_number = each(0..6)
+  var player = Player(island_number)
+  _ = player.finish(long_walk)
+  screen = player.press("l")
+  real = (player.app.final else panic("the game is over")).verdict.island
+  wild = winter.untouched(island_number, 12)
+  for spot in grid.spots_where(spot => wild.terrain.is_land(spot)) {
+    species = wild.species_at(spot)
+    expected = if species != real.species_at(spot) {
+      "{species?.letter else "-"}!"
+    } else if species is some(growing) {
+      "{growing.letter.lower_ascii()} "
+    } else {
+      chart.ground_tile(wild.terrain.ground(spot)).text
+    }
+
+    expect cell_at(screen, spot) == expected
+  }
+}
+
+test "in a small window, q quits at once" {
+  var player = Player(size: (40, 10))
+  _ = player.press("q")
+  expect player.session.has_quit()
 }
