@@ -81,6 +81,16 @@ pub type Expedition {
     seed.year < @year or (seed.year == @year and @place is :ashore(_))
   }
 
+  // She's warned of each plant that she steps on, until she cleans her boots or sails home.
+  claim every method except [clean_boots, sail_home] {
+    (old @boots).suspects.all(species => @boots.suspects.has(species))
+      and if @place != old @place
+          and @place is :ashore(spot)
+          and @island.species_at(spot) is some(species) {
+            @boots.suspects.has(species)
+          }
+  }
+
   // Until a seed of hers takes root, the island is just as it would have been without her.
   claim if not @island.has_her_colony() { winter.is_untouched(@island, @island_number, @year) }
 
@@ -228,7 +238,10 @@ pub fn Expedition.sail_home(edit self) {
   } else if old @year == last_year {
     @place is :retired
   } else {
-    @place is :on_boat and @year == old @year + 1 and @minutes_left == minutes_per_summer
+    @place is :on_boat
+      and @year == old @year + 1
+      and @minutes_left == minutes_per_summer
+      and @boots.suspects == [:plantain]
   }
 
   // This summer's seeds are sown, and no others, however many winters pass.

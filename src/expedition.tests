@@ -50,6 +50,15 @@ test "ash takes 20 minutes, lava 40 and cleaning 60" {
   expect trip.ground(trip.here()) == :lava and trip.minutes_left == 1400
 }
 
+test minutes_to_enter {
+  :sea    => none
+  :sand   => 20
+  :ash    => 20
+  :lava   => 40
+  :crater => 40
+  :ledges => 40
+}
+
 test "she can't walk into the sea, or outside a summer" {
   side = each(Direction.all)
   var trip = landed(1, side)
@@ -58,6 +67,7 @@ test "she can't walk into the sea, or outside a summer" {
   trip.sail_home()
   expect trip.walk(side) fails :wrong_place
   expect trip.sail_home() fails :wrong_place
+  expect trip.clean_boots() fails :wrong_place
 }
 
 test "a summer has time for 72 easy steps, and no more" {

@@ -222,9 +222,31 @@ pub fn pass(edit island: Island, weather: Weather, dropped: [Seed]) {
 
   claim has_descended(island, old island, weather)
 
+  // Wild seeds come after the plants have spread, so they only get the spots that are left.
+  spec first_wild = (old island.arrivals).size + rooted(old island, dropped).size
+  claim every at in first_wild..island.arrivals.size {
+    every parent in 0..grid.spot_count {
+      not can_seed(old island, weather, parent, island.arrivals[at].spot)
+    }
+  }
+
   grown = grid.spots_where(spot => island.plants[spot] is not none)
+  prove every spot in 0..grid.spot_count {
+    if island.plants[spot] is not none { grown.has(spot) }
+  }
+
   sow(edit island, dropped)
+  prove every parent in 0..grid.spot_count, spot in 0..grid.spot_count {
+    if can_seed(old island, weather, parent, spot) and island.plants[spot] is none {
+      grown.has(parent) and can_seed(island, weather, parent, spot)
+    }
+  }
+
   spread(edit island, grown, weather)
+  prove every parent in 0..grid.spot_count, spot in 0..grid.spot_count {
+    if can_seed(old island, weather, parent, spot) { island.plants[spot] is not none }
+  }
+
   sow(edit island, wild_seeds(island.terrain, weather))
   age(edit island, grown, weather)
 }
