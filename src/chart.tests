@@ -1,3 +1,6 @@
+import ./island { Seed }
+import ./terrain { Terrain }
+
 fn drawn(trip: Expedition, side: Direction = :west) -> Frame {
   var frame = Frame.new((columns, grid.height))
   draw_notebook(edit frame, trip, side)
@@ -40,4 +43,22 @@ test "bare ground shows its soil once she has stood on it" {
   _ = trip.land(:west)
   _ = trip.walk(:east)
   expect text_at(drawn(trip), trip.landing(:west)) == ".1"
+}
+
+test "a plant that has taken the spot where her seed fell is only a capital if it's hers too" {
+  var island = Island.new(Terrain.new(1))
+  spot = grid.spots_where(each => island.has_room_for(:moss, each))[0]
+  hers = Seed { species: :moss, carrier: :boots, spot, year: 2 }
+  island.arrive(hers)
+  island.wither(spot)
+  (successor, expected) = each(
+    (Seed { ..hers, species: :sea_rocket }, "()"),  // This one can't grow there.
+    (Seed { ..hers, carrier: :wind }, "(m"),
+    (hers, "(M"),
+  )
+  island.arrive(successor)
+
+  var frame = Frame.new((columns, grid.height))
+  draw_blame(edit frame, island, 0)
+  expect text_at(frame, spot) == expected
 }

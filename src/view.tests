@@ -1,6 +1,7 @@
 // A Session runs the view with no terminal.
 import random
 import ./grid { Spot }
+import ./species { Carrier }
 import ./winter
 
 type Player { app: App, session: ui.Session }
@@ -255,6 +256,9 @@ test "each of her colonies can be chosen, and then just its plants are starred" 
       "to {grid.label(founder.spot)}. {if plants == 0 { "It took root, but" } else { "Its colony now has {plants} " }}"
     )
 
+    size = if plants == 0 { "gone" } else { "{plants}" }
+    expect story.contains("{founder.species.title} {calendar(founder.year)} {size} ")
+
     for spot in 0..grid.spot_count {
       cell = cell_at(screen, spot)
       expect cell.starts_with("(") == (spot == founder.spot)
@@ -294,4 +298,55 @@ test "in a small window, q quits at once" {
   var player = Player(size: (40, 10))
   _ = player.press("q")
   expect player.session.has_quit()
+}
+
+test "the warning shows each species that she has trodden on since she cleaned her boots" {
+  var player = Player(each(0..4)), longest = 0
+  for _ in 0..8 {
+    var trodden: List<Text> = ["P"]
+    _ = player.press("")
+    for key in "\r{long_walk}".chars {
+      screen = player.press("{key}")
+      letter = cell_at(screen, player.app.focus())[1..]
+      if letter != " " { trodden.push_unique(letter) }
+      expect screen.lines()[7][chart.columns..].words().list().join("") == trodden.join("")
+    }
+
+    longest = max(longest, trodden.size)
+    _ = player.press("\r")
+    if player.app.mode is :asking_to_sail { _ = player.press("y") }
+  }
+
+  expect longest > 2
+}
+
+test "the last screen's numbers are those of the island and of her records" {
+  var player = Player(each(0..6))
+  words = player.finish(long_walk).words().list().join(" ")
+  outcome = (player.app.final else panic("the game is over")).verdict
+  founders = outcome.island.plants.filter_map(plant => outcome.island.arrivals[try plant])
+  shares = Carrier.all.map(by => "{founders.count(seed => seed.carrier == by)} by {by.name}")
+  expect words.contains("{founders.size} plants live here: {shares.join(", ")}.")
+
+  wild = outcome.records.filter(record => not record.is_her_doing)
+  species = Set.of(wild.map(record => record.species)).size
+  hers = founders.count(seed => seed.carrier == :boots)
+  expect words.contains(" {wild.size} wild records {wild.size} ")
+  expect words.contains(" {species} wild species {5 * species} ")
+  expect words.contains(" {outcome.records.size - wild.size} struck out 0 ")
+  expect words.contains(" {hers.with_noun("plant", "plants")} of yours {-2 * hers} ")
+  expect words.contains(" Score {wild.size + 5 * species - 2 * hers} ")
+}
+
+test "the notebook says what could grow on bare ground" {
+  var player = Player()
+  expect player.press("\r").contains("soil 1, salt 3, bare. R S could grow here.")
+  expect player.press("ll").contains("soil 1, salt 1, bare. M C P could grow here.")
+}
+
+test "she's asked before sailing with an hour left, but not with less" {
+  var player = Player()
+  expect player.press("\r{"lh".repeat(34)}l\r").contains("Sail home early?")
+  expect player.press("n").contains("1h00 left")
+  expect player.press("h\r").contains("Summer 2 of 8")
 }
