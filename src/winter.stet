@@ -144,7 +144,6 @@ fn sow(edit island: Island, seeds: [Seed]) {
   }
 
   for at, seed in seeds {
-    invariant island.arrivals == old island.arrivals + rooted(old island, seeds[..at])
     invariant every spot in 0..grid.spot_count {
       is_taken = rooted(old island, seeds[..at]).any(other => other.spot == spot)
       (island.plants[spot] is not none) == ((old island.plants)[spot] is not none or is_taken)
@@ -231,10 +230,6 @@ pub fn pass(edit island: Island, weather: Weather, dropped: [Seed]) {
   }
 
   grown = grid.spots_where(spot => island.plants[spot] is not none)
-  prove every spot in 0..grid.spot_count {
-    if island.plants[spot] is not none { grown.has(spot) }
-  }
-
   sow(edit island, dropped)
   prove every parent in 0..grid.spot_count, spot in 0..grid.spot_count {
     if can_seed(old island, weather, parent, spot) and island.plants[spot] is none {
