@@ -65,11 +65,8 @@ fn wild_seeds(terrain: Terrain, weather: Weather) -> List<Seed> {
 fn Weather.seedfall(self, parent: Spot, species: Species) -> List<Spot> {
   claim every spot in result { grid.distance(parent, spot) == 1 }
 
-  var rng = @dice(:spreading, parent), spots = List<Spot>()
-  for neighbor in grid.neighbors(parent) {
-    if happens(edit rng, species.spread) { spots.push(neighbor) }
-  }
-
+  var rng = @dice(:spreading, parent), spots = grid.neighbors(parent)
+  spots.retain(_ => happens(edit rng, species.spread))
   spots
 }
 
