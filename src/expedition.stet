@@ -94,10 +94,10 @@ pub type Expedition {
   // Until a seed of hers takes root, the island is just as it would have been without her.
   claim if not @island.has_her_colony() { winter.is_untouched(@island, @island_number, @year) }
 
+  // It's the same island throughout, and it only changes between summers.
   claim every method { @island_number == old @island_number }
-
-  // Soil never gets poorer, and the record of arrivals is only ever added to.
   claim every method { @island.has_grown_from(old @island) }
+  claim every method except [sail_home] { @year == old @year and @island == old @island }
 
   // Only the entry for the spot that she stands on can change, and it then says what's there.
   claim every method {
@@ -122,9 +122,8 @@ pub type Expedition {
     }
   }
 
-  // She only gets more time in a new year, and the years run out.
+  // She only gets more time in a new year.
   claim every method { @minutes_left <= old @minutes_left or @year > old @year }
-  claim every method except [sail_home] { @year == old @year and @island == old @island }
 
 spec fn Expedition.carried_or_dropped(self, kind: Clinging) -> Int {
   @boots.count_of(kind) + boots.count_fallen(@dropped, kind)

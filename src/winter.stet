@@ -210,13 +210,13 @@ fn age(edit island: Island, grown: [Spot], weather: Weather) {
 // the ground just as she saw it.
 pub fn pass(edit island: Island, weather: Weather, dropped: [Seed]) {
   claim island.has_grown_from(old island)
+  claim has_descended(island, old island, weather)
 
+  // Each dropped seed gets its chance, and nothing is put down to boots but what fell from them.
   claim has_sown(island, old island, dropped)
   claim every at in (old island.arrivals).size..island.arrivals.size {
     if island.arrivals[at].carrier == :boots { dropped.has(island.arrivals[at]) }
   }
-
-  claim has_descended(island, old island, weather)
 
   // Wild seeds come after the plants have spread, so they only get the spots that are left.
   spec first_wild = (old island.arrivals).size + rooted(old island, dropped).size
