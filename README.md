@@ -23,7 +23,7 @@ You get 1 point for each wild plant that you record and 5 for each wild species,
 These hold for every island and every way of playing. They're about the game's state, and stop short of what's drawn on the screen.
 
 - **Where plants grow.** Every plant stands on land whose soil and salt suit its species. The land and its salt never change, and soil never gets poorer. Enriching a spot adds 1 to its soil, up to 9, and kills its plant just if that's too rich for it. Neither that nor a plant's death touches another spot. Only a winter changes the island.
-- **Descent.** Every plant belongs to one recorded arrival, and the record is only ever added to. After a winter, each plant either stood on its spot before and is of the same colony, or has just arrived on that very spot, or is of the colony of a plant beside it whose seed fell there. A wild seed from overseas never takes a spot that a plant nearby has seeded.
+- **Descent.** Every plant belongs to one recorded arrival, and the record is only ever added to. After a winter, each plant either stood on its spot before and is of the same colony, or has just arrived on that very spot, or is of the colony of a plant beside it whose seed fell there. A seed from overseas never takes a spot where a neighboring plant's seed fell and could grow.
 - **Your seeds.** A seed leaves your boots ashore only by cleaning or by falling on the spot that you step onto, and each one that falls is noted. You can only pick one up from the plant that you step on. When you sail, each of that summer's seeds that fell on free ground that suits it is recorded once as your arrival, unless an earlier one of yours took the spot. Nothing else is put down to you.
 - **Blame.** The verdict is on the island that you walked. It and the last screen's list have each of your colonies once, with the number of its plants, and no other. The plants that count against you are just those of your colonies, and a record is marked to be struck out just if its plant was one of yours.
 - **The island without you.** Until a seed of yours takes root, the island is exactly as it would have been with nobody on it. So if the verdict lists no colony, the real island and the untouched one are the same.

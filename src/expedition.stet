@@ -81,6 +81,17 @@ pub type Expedition {
     seed.year < @year or (seed.year == @year and @place is :ashore(_))
   }
 
+  // No seed goes missing as she walks, and the only one that she can gain is from the plant that
+  // she steps on.
+  claim every method except [clean_boots, sail_home] {
+    every kind: Clinging {
+      gained = @carried_or_dropped(kind) - (old self).carried_or_dropped(kind)
+      is_underfoot =
+        @place is :ashore(spot) and kind.source == spot and @island.species_at(spot) == kind.species
+      gained == 0 or (gained == 1 and is_underfoot)
+    }
+  }
+
   // She's warned of each plant that she steps on, until she cleans her boots or sails home.
   claim every method except [clean_boots, sail_home] {
     (old @boots).suspects.all(species => @boots.suspects.has(species))
@@ -184,16 +195,9 @@ pub fn Expedition.walk(edit self, direction: Direction) -> Finding {
   claim if fails { identical(self, old self) } else { @minutes_left < old @minutes_left }
   claim if (old @boots).suspects.is_empty() { @dropped == old @dropped }
 
-  // Every seed that leaves her boots is added to `dropped`. The only one that she can gain is from
-  // the plant that she steps on.
+  // Every seed that falls from her boots is added to `dropped`.
   claim if succeeds { Boots.shed.calls.size == 1 }
   claim every Boots.shed returned fallen { @dropped == old @dropped + fallen }
-  claim every kind: Clinging {
-    gained = @carried_or_dropped(kind) - (old self).carried_or_dropped(kind)
-    is_underfoot =
-      @place is :ashore(spot) and kind.source == spot and @island.species_at(spot) == kind.species
-    gained == 0 or (gained == 1 and is_underfoot)
-  }
 
   :ashore(here) = @place else fail Refusal.wrong_place
   next = grid.beside(here, direction) else fail Refusal.water
