@@ -1,3 +1,4 @@
+import ./helpers { invisible }
 import ./island { Seed }
 import ./terrain { Terrain }
 
@@ -61,4 +62,10 @@ test "a plant that has taken the spot where her seed fell is only a capital if i
   var frame = Frame.new((columns, grid.height))
   draw_blame(edit frame, island, 0)
   expect text_at(frame, spot) == expected
+}
+
+test "moss from an earlier summer can be seen in 16 colors" {
+  var frame = Frame.new((columns, grid.height))
+  put(edit frame, 0, faded_tile(:moss))
+  expect invisible(frame.runs()[0], :ansi16) == []
 }
