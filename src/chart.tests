@@ -1,3 +1,4 @@
+import extra/tui { Run }
 import ./helpers { invisible }
 import ./island { Seed }
 import ./terrain { Terrain }
@@ -68,4 +69,19 @@ test "moss from an earlier summer can be seen in 16 colors" {
   var frame = Frame.new((columns, grid.height))
   put(edit frame, 0, faded_tile(:moss))
   expect invisible(frame.runs()[0], :ansi16) == []
+}
+
+test "the mark of every ground and every species can be seen, in few colors or many" {
+  var tiles: List<Tile> = [founding_tile(), changed_tile(none)]
+  for ground in Ground.all { tiles.extend([ground_tile(ground), glimpse_tile(ground)]) }
+  for species in Species.all {
+    tiles.extend([plant_tile(species), faded_tile(species), changed_tile(species)])
+    tiles.extend([
+      blamed_tile(species, is_selected: false),
+      blamed_tile(species, is_selected: true),
+    ])
+  }
+
+  runs = tiles.map(tile => Run { text: tile.text, style: tile.style })
+  expect invisible(runs, each(:ansi16, :ansi256)) == []
 }

@@ -1,6 +1,8 @@
 // A Session runs the view with no terminal.
+import colors { ColorSupport }
 import random
 import ./grid { Spot }
+import ./helpers { invisible }
 import ./species { Carrier }
 import ./winter
 
@@ -10,11 +12,13 @@ fn Player.new(island_number: Int = 3, size: (Int, Int) = (80, 24)) -> Player {
   Player { app: App.new(island_number), session: ui.Session.new(size) }
 }
 
-// Returns the text on the screen after these keys.
-fn Player.press(edit self, keys: Str) -> Text {
+fn Player.frame_after(edit self, keys: Str) -> tui.Frame {
   @session.send_keys(keys)
-  @session.render((edit provider) => with ui.View = edit provider { show(edit @app) }).text()
+  @session.render((edit provider) => with ui.View = edit provider { show(edit @app) })
 }
+
+// Returns the text on the screen after these keys.
+fn Player.press(edit self, keys: Str) -> Text { @frame_after(keys).text() }
 
 // The two characters that the map has for a spot.
 fn cell_at(screen: Str, spot: Spot) -> Text {
@@ -349,4 +353,23 @@ test "she's asked before sailing with an hour left, but not with less" {
   expect player.press("\r{"lh".repeat(34)}l\r").contains("Sail home early?")
   expect player.press("n").contains("1h00 left")
   expect player.press("h\r").contains("Summer 2 of 8")
+}
+
+test "all that's written on any screen of a game can be seen, in few colors or many" {
+  var player = Player(each(0..3))
+  palette: ColorSupport = each(:ansi16, :ansi256)
+
+  // The boat, the help, a walk, the notebook's cursor, cleaning, and both questions.
+  summer = ["", "?", "?\r", long_walk[..20], "n", "nc", "q", "n\r", "y"]
+  for _ in 0..8 {
+    for keys in summer {
+      expect invisible(player.frame_after(keys).runs().join([]), palette) == []
+    }
+  }
+
+  for page in app.Page.all {
+    expect player.app.final?.page == page
+    expect invisible(player.frame_after("").runs().join([]), palette) == []
+    _ = player.press("l")
+  }
 }
