@@ -1,5 +1,6 @@
 // Draws the island, with two columns for each spot. Every kind of spot has its own characters, so
-// the map can be read without color.
+// the map can be read without color. A terminal with 16 colors gets the nearest that it has, so a
+// mark and its background have to be far enough apart to stay different there.
 import extra/tui { Color, Frame, Style }
 import ./expedition { Expedition }
 import ./grid { Direction, Spot }
@@ -18,10 +19,10 @@ const marker = Style { color: ink, background: :numbered(226), bold: true }
 // The ground's mark, the color of that mark, and the color behind it.
 table ground_look(ground: Ground) -> (Str, u8, u8) {
   :sea    => (" ", 25, 17)
-  :sand   => (".", 144, 101)
-  :ash    => (",", 243, 239)
+  :sand   => (".", 186, 101)
+  :ash    => (",", 248, 239)
   :lava   => ("#", 240, 235)
-  :crater => ("^", 131, 52)
+  :crater => ("^", 167, 52)
   :ledges => ("v", 146, 60)
 }
 
@@ -29,7 +30,7 @@ table species_color(species: Species) -> u8 {
   :sea_rocket   => 183
   :sandwort     => 149
   :lyme_grass   => 116
-  :moss         => 71
+  :moss         => 78
   :cottongrass  => 194
   :willow       => 179
   :scurvy_grass => 153
