@@ -85,3 +85,18 @@ test "the mark of every ground and every species can be seen, in few colors or m
   runs = tiles.map(tile => Run { text: tile.text, style: tile.style })
   expect invisible(runs, each(:ansi16, :ansi256)) == []
 }
+
+test "without color, the final map shows whether scurvy grass grows on a ledge" {
+  var island = Island.new(Terrain.new(3))
+  spot = grid.spots_where(
+    each => island.terrain.ground(each) == :ledges and island.terrain.is_shore(each)
+  )[0]
+
+  var bare = Frame.new((columns, grid.height)), grown = Frame.new((columns, grid.height))
+  draw_blame(edit bare, island, none)
+  for _ in 0..2 { island.enrich(spot) }
+  island.arrive(Seed { species: :scurvy_grass, carrier: :birds, spot, year: 4 })
+  draw_blame(edit grown, island, none)
+  expect island.species_at(spot) == :scurvy_grass
+  expect text_at(grown, spot) != text_at(bare, spot)
+}
