@@ -25,6 +25,10 @@ fn cell_at(screen: Str, spot: Spot) -> Text {
   screen.lines()[1 + grid.row(spot)].pad_end(chart.columns)[2 * grid.column(spot)..][..2]
 }
 
+fn has_letter(screen: Str, spot: Spot) -> Bool {
+  cell_at(screen, spot).bytes.any(byte => byte.is_letter())
+}
+
 const up = "\x1b[A"
 const down = "\x1b[B"
 const right = "\x1b[C"
@@ -371,5 +375,17 @@ test "all that's written on any screen of a game can be seen, in few colors or m
     expect player.app.final?.page == page
     expect invisible(player.frame_after("").runs().join([]), palette) == []
     _ = player.press("l")
+  }
+}
+
+test "on land, the notebook's map and the final map have a letter just where they have a plant" {
+  var player = Player(each(0..6))
+  final_screen = player.finish(long_walk)
+  notebook_screen = player.press("h")
+  island = (player.app.final else panic("the game is over")).verdict.island
+  for spot in grid.spots_where(spot => island.terrain.is_land(spot)) {
+    expect has_letter(final_screen, spot) == (island.plants[spot] is not none)
+    expect has_letter(notebook_screen, spot)
+      == (player.app.trip.notebook.plant_at(spot) is not none)
   }
 }
