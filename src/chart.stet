@@ -23,7 +23,7 @@ table ground_look(ground: Ground) -> (Str, u8, u8) {
   :ash    => (",", 248, 239)
   :lava   => ("#", 240, 235)
   :crater => ("^", 167, 52)
-  :ledges => ("v", 146, 60)
+  :ledges => ("=", 146, 60)
 }
 
 table species_color(species: Species) -> u8 {
