@@ -21,3 +21,14 @@ test "boots bring plantain from the mainland, unless they're cleaned" {
   expect 1 <= boots.clean() <= 3 and boots.suspects.is_empty()
   for spot in 0..50 { expect boots.shed(spot, 2, edit rng).is_empty() }
 }
+
+test "seeds cling as often as their species says, and a quarter of them fall at a step" {
+  species = each(Species.all)
+  var rng = random.new(1), boots = Boots { seeds: [], suspects: [] }
+  for _ in 0..4000 { boots.tread_on(species, 7, edit rng) }
+  carried = boots.seeds.size
+  expect (100 * carried - 4000 * species.cling).abs() < 3 * 4000
+
+  fallen = boots.shed(8, 2, edit rng).size
+  expect 21 * carried < 100 * fallen < 29 * carried
+}

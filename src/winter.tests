@@ -141,3 +141,39 @@ test "storms kill about 8 in 100 grown plants" {
 
   expect 6 * grown < 100 * killed < 10 * grown
 }
+
+test "a plant seeds each spot beside it as often as its species says" {
+  species = each(Species.all)
+  var chances = 0, seeds = 0
+  for year in 0..3 {
+    for spot in 0..grid.spot_count {
+      chances += grid.neighbors(spot).size
+      seeds += Weather { island_number: 1, year }.seedfall(spot, species).size
+    }
+  }
+
+  expect (100 * seeds - chances * species.spread).abs() < 3 * chances
+}
+
+test "of 1,000 spots that they reach, waves seed about 70 in a year, wind 28 and birds 90" {
+  terrain = Terrain.new(1)
+  (carrier, rate, reach) = each(
+    (Carrier.waves, 70, grid.spots_where(spot => terrain.is_shore(spot)).size),
+    (Carrier.wind, 28, grid.spot_count),
+    (Carrier.birds, 90, grid.spots_where(spot => is_near_ledges(terrain, spot)).size),
+  )
+
+  var seeds = 0
+  for island_number in 0..300 {
+    seeds += wild_seeds(terrain, Weather { island_number, year: first_gull_year })
+      .count(seed => seed.carrier == carrier)
+  }
+
+  expected = 300 * reach * rate / 1000
+  expect (seeds - expected).abs() < expected / 8
+}
+
+test "the sea gets no soil" {
+  island = untouched(each(0..4), 12)
+  expect grid.spots_where(spot => island.soils[spot] > 0).all(spot => island.terrain.is_land(spot))
+}
