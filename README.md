@@ -6,7 +6,7 @@ A game for the terminal. You're a botanist who lands on a newborn volcanic islan
     tmp/main               # a random island
     tmp/main --island 3    # the same island each time
 
-It needs a terminal of at least 80 by 24, and looks best in 256 colors. A game isn't saved.
+It needs a terminal of at least 80 by 24, and looks best in 256 colors, but can be played in 16 or none. A game isn't saved.
 
 | Key | What it does |
 |-|-|
@@ -17,13 +17,13 @@ It needs a terminal of at least 80 by 24, and looks best in 256 colors. A game i
 | `?` | Explain the map, the ground and the score |
 | `q` | Quit |
 
-You get 1 point for each wild plant that you record and 5 for each wild species, and lose 2 for each plant of your own on the final map. Never cleaning scores about 65, and always cleaning about 105. To do better, use the field guide, and clean only before ground that suits what you may be carrying.
+You get 1 point for each wild plant that you record and 5 for each wild species, and lose 2 for each plant of your own on the final map. Never cleaning scores about 55, and always cleaning about 105. To do better, use the field guide, and clean only before ground that suits what you may be carrying.
 
 ## What's proved
 These hold for every island and every way of playing. They're about the game's state, and stop short of what's drawn on the screen.
 
 - **Where plants grow.** Every plant stands on land whose soil and salt suit its species. The land and its salt never change, and soil never gets poorer. Enriching a spot adds 1 to its soil, up to 9, and kills its plant just if that's too rich for it. Neither that nor a plant's death touches another spot. Only a winter changes the island.
-- **Descent.** Every plant belongs to one recorded arrival, and the record is only ever added to. After a winter, each plant either stood on its spot before and is of the same colony, or has just arrived on that very spot, or is of the colony of a plant beside it whose seed fell there. A seed from overseas never takes a spot where a neighboring plant's seed fell and could grow.
+- **Descent.** Every plant belongs to one recorded arrival, and the record is only ever added to. After a winter, each plant either stood on its spot before and is of the same colony, or has just arrived on that very spot, or is of the colony of a plant beside it whose seed fell there. A seed that waves, wind or gulls bring never takes a spot where a neighboring plant's seed fell and could grow. One off your boots can.
 - **Your seeds.** A seed leaves your boots ashore only by cleaning or by falling on the spot that you step onto, and each one that falls is noted. You can only pick one up from the plant that you step on. When you sail, each of that summer's seeds that fell on free ground that suits it is recorded once as your arrival, unless an earlier one of yours took the spot. Nothing else is put down to you.
 - **Blame.** The verdict is on the island that you walked. It and the last screen's list have each of your colonies once, with the number of its plants, and no other. The plants that count against you are just those of your colonies, and a record is marked to be struck out just if its plant was one of yours.
 - **The island without you.** Until a seed of yours takes root, the island is exactly as it would have been with nobody on it. So if the verdict lists no colony, the real island and the untouched one are the same.
@@ -37,9 +37,9 @@ The proofs are about calls that return, so they don't rule out a crash. They tak
 - That the last voyage is followed by just three winters, each with its own year's weather. What's proved of a winter holds for each of them.
 - How often seeds cling, fall, spread and arrive, when storms strike, and which spots get richer. Waves and birds leave seeds only where they should, and a seed of yours changes nothing farther off than a step for each winter.
 - The shape of an island: all of it can be reached on foot, and salt falls off from the shore.
-- How many minutes each kind of ground takes, and what you can glimpse.
+- Which ground can be walked on, how many minutes each kind takes, and what you can glimpse.
 - Adding up the score, and that thoughtful cleaning beats both extremes, which automatic players check.
-- The keys, and everything on the screen. Tests play whole games, and compare the notebook's map, the warning, the final maps and the score sheet with what happened.
+- The keys, and everything on the screen. Tests play whole games, and compare the notebook's map, the warning, the final maps and the score sheet with what happened. They also check that no mark on the map has two meanings, and that nothing is drawn in the color of its background, in 16 colors or 256.
 
 ## What's checked as it runs
 Indexes and arithmetic that the compiler can't prove safe are checked, as are a few facts about the island's shape, such as that the boat has sea to lie in. None has failed in a test.
