@@ -98,15 +98,6 @@ pub fn App.clean_boots(edit self) {
   )
 }
 
-// Asks first, unless the summer is as good as over.
-pub fn App.call_boat(edit self) {
-  if @trip.minutes_left >= expedition.minutes_to_clean {
-    @mode = :asking_to_sail
-  } else {
-    @sail_home()
-  }
-}
-
 pub fn App.sail_home(edit self) {
   // The last voyage brings up the final map, with the expedition's own verdict.
   claim if (old @trip).place is :ashore(_) { @final?.verdict == @trip.verdict() }

@@ -3,7 +3,7 @@ import extra/term_ui as ui
 import extra/tui { Key, Style }
 import ./app { App, Reveal, calendar }
 import ./chart
-import ./expedition { Expedition }
+import ./expedition { Expedition, Minutes }
 import ./field_notes
 import ./final_map
 import ./grid { Direction }
@@ -45,12 +45,9 @@ fn page(edit app: App) {
     :playing => playing_keys(edit app)
     :reading(_) => reading_keys(edit app)
     :helping => help_keys(edit app)
-    :asking_to_sail => if is_confirmed(
-      edit app,
-      "Sail home early?",
-      "There's still time this summer.",
-    ) {
-      app.sail_home()
+    :asking_to_sail => {
+      (question, warning) = sailing_question(app.trip.minutes_left)
+      if is_confirmed(edit app, question, warning) { app.sail_home() }
     }
     :asking_to_quit => if is_confirmed(edit app, "Quit?", "This survey will be lost.") { ui.quit() }
   }
@@ -90,7 +87,7 @@ fn playing_keys(edit app: App) {
     key_line("arrows walk   c clean boots   n notebook   Enter sail home   ? help")
     if pressed_direction() is some(direction) { app.walk(direction) }
     if ui.is_pressed(:char('c')) { app.clean_boots() }
-    if ui.is_pressed(:enter) { app.call_boat() }
+    if ui.is_pressed(:enter) { app.mode = :asking_to_sail }
   }
 
   if ui.is_pressed(:char('n')) { app.mode = :reading(app.focus()) }
@@ -141,6 +138,11 @@ fn pressed_direction() -> Direction? {
 
 fn key_line(keys: Str) {
   ui.label(" {keys}   q quit", style: Style { background: :numbered(237) })
+}
+
+table sailing_question(minutes_left: Minutes) -> (Str, Str) {
+  60.. => ("Sail home early?", "There's still time this summer.")
+  else => ("Sail home?", "The summer is as good as over.")
 }
 
 // Only y confirms, so that a key that's held down can't.

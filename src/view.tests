@@ -32,6 +32,7 @@ fn has_letter(screen: Str, spot: Spot) -> Bool {
 const up = "\x1b[A"
 const down = "\x1b[B"
 const right = "\x1b[C"
+const escape = "\x1b"
 
 test "she lands, walks to a plant, records it and cleans her boots" {
   var player = Player()
@@ -64,11 +65,42 @@ test "sailing early needs a yes, and the notebook is kept" {
   expect screen.contains("Summer 2 of 8") and screen.contains("V10, lava, 1965: soil 0")
 }
 
-test "when time has run out, she sails without being asked" {
+// Steps east and west by turns. From the west shore of island 3, each step takes 20 minutes.
+fn pacing(steps: Size) -> Text { "lh".repeat(steps).first_bytes(steps) }
+
+test "when time has run out, she's still asked before sailing" {
   var player = Player()
-  expect player.press("\r{"lh".repeat(36)}").contains("The light is going.")
+  expect player.press("\r{pacing(72)}").contains("The light is going.")
   expect player.press("l").contains("There isn't time")
-  expect player.press("\r").contains("Summer 2 of 8")
+  screen = player.press("\r")
+  expect screen.contains("Sail home?") and screen.contains("0h00 left")
+  expect player.press("y").contains("Summer 2 of 8")
+}
+
+test "extra Enters at the end of a summer don't cost her the choice of a shore" {
+  var player = Player()
+  var screen = player.press("\r{pacing(70)}")
+  expect screen.contains("D10, sand") and screen.contains("0h40 left")
+
+  screen = player.press("\r\r\r")
+  expect screen.contains("Sail home?") and screen.contains("Island 3, 1965")
+  expect player.press("y").contains("Island 3, 1966") and player.app.trip.place is :on_boat
+  expect player.press("{right}\r").contains("V10, lava, 1966")
+}
+
+test "if she doesn't sail, she keeps the time that she had" {
+  var player = Player()
+  _ = player.press("\r{pacing(70)}\r{each("n", escape)}")
+  screen = player.press(right)
+  expect screen.contains("E10, ") and screen.contains("Island 3, 1965")
+  expect screen.contains("0h20 left") and not screen.contains("Sail home")
+}
+
+test "she's asked in the last summer too" {
+  var player = Player()
+  screen = player.press("{"\r\ry".repeat(7)}\r{pacing(72)}\r\r")
+  expect screen.contains("Sail home?") and screen.contains("Summer 8 of 8")
+  expect player.press("y").contains("The final map")
 }
 
 test "quitting needs a yes" {
@@ -89,10 +121,7 @@ test "a small window pauses the game" {
 
 // Takes the same walk in each of the eight summers.
 fn Player.finish(edit self, walk: Str) -> Text {
-  for _ in 0..8 {
-    _ = @press("\r{walk}\r")
-    if @app.mode is :asking_to_sail { _ = @press("y") }
-  }
+  for _ in 0..8 { _ = @press("\r{walk}\ry") }
 
   @press("")
 }
@@ -225,8 +254,7 @@ test "a player who only steps when the screen says that her boots are clean drop
       screen = player.press(if is_clean { any_arrow(edit rng) } else { "c" })
     }
 
-    _ = player.press("\r")
-    if player.app.mode is :asking_to_sail { _ = player.press("y") }
+    _ = player.press("\ry")
   }
 
   expect player.press("").contains("Not one seed fell") and player.app.trip.record_count() > 0
@@ -321,8 +349,7 @@ test "the warning shows each species that she has trodden on since she cleaned h
     }
 
     longest = max(longest, trodden.size)
-    _ = player.press("\r")
-    if player.app.mode is :asking_to_sail { _ = player.press("y") }
+    _ = player.press("\ry")
   }
 
   expect longest > 2
@@ -352,11 +379,14 @@ test "the notebook says what could grow on bare ground" {
   expect player.press("ll").contains("soil 1, salt 1, bare. M C P could grow here.")
 }
 
-test "she's asked before sailing with an hour left, but not with less" {
+test "sailing is early with an hour left, but not with less" {
   var player = Player()
-  expect player.press("\r{"lh".repeat(34)}l\r").contains("Sail home early?")
+  var screen = player.press("\r{pacing(69)}\r")
+  expect screen.contains("Sail home early?") and screen.contains("There's still time this summer.")
   expect player.press("n").contains("1h00 left")
-  expect player.press("h\r").contains("Summer 2 of 8")
+
+  screen = player.press("h\r")
+  expect screen.contains("Sail home?") and screen.contains("The summer is as good as over.")
 }
 
 test "all that's written on any screen of a game can be seen, in few colors or many" {
