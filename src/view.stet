@@ -25,10 +25,7 @@ table keys_for(direction: Direction) -> [Key; 3] {
 pub fn show(edit app: App) {
   ui.with_size((columns, rows) => {
     if columns < screen_columns or rows < screen_rows {
-      ui.text(
-        "The island needs {screen_columns} columns and {screen_rows} rows. Enlarge the window, or press q to quit."
-      )
-      if ui.is_pressed(:char('q')) { ui.quit() }
+      small_window(edit app)
     } else {
       margins = ((columns - screen_columns) / 2, (rows - screen_rows) / 2)
       ui.column(height: :fill, padding: margins, style: page_style, () => page(edit app))
@@ -36,8 +33,22 @@ pub fn show(edit app: App) {
   })
 }
 
+// The game is paused. She can still quit, even if there's no room to show any of this.
+fn small_window(edit app: App) {
+  if app.mode is :asking_to_quit {
+    ui.text("Quit? This survey will be lost. Press y for yes or n for no.")
+    if is_answered_yes(edit app) { ui.quit() }
+  } else {
+    ui.text(
+      "The island needs {screen_columns} columns and {screen_rows} rows. Enlarge the window, or press q to quit."
+    )
+    quit_key(edit app)
+  }
+}
+
 fn page(edit app: App) {
   title_bar(app)
+  quit_key(edit app)
   if edit app.final is some(final) { return last_screen(app.trip, edit final) }
 
   if app.mode is :helping { help.show() } else { survey(app) }
@@ -51,8 +62,6 @@ fn page(edit app: App) {
     }
     :asking_to_quit => if is_confirmed(edit app, "Quit?", "This survey will be lost.") { ui.quit() }
   }
-
-  if ui.is_pressed(:char('q')) { app.mode = :asking_to_quit }
 }
 
 fn title_bar(app: App) {
@@ -115,7 +124,6 @@ fn close_on(edit app: App, key: Char) {
 fn last_screen(trip: Expedition, edit final: Reveal) {
   final_map.show(trip, edit final)
   key_line("left/right other maps   up/down your colonies")
-  if ui.is_pressed(:char('q')) { ui.quit() }
 
   // The list has taken the up and down arrows, but not the letters that stand for them.
   if pressed_direction() is some(direction) {
@@ -124,6 +132,12 @@ fn last_screen(trip: Expedition, edit final: Reveal) {
       final.select(next)
     }
   }
+}
+
+// On the final map, there's nothing left to lose.
+fn quit_key(edit app: App) {
+  if not ui.is_pressed(:char('q')) { return }
+  if app.final is none { app.mode = :asking_to_quit } else { ui.quit() }
 }
 
 fn pressed_direction() -> Direction? {
@@ -145,15 +159,20 @@ table sailing_question(minutes_left: Minutes) -> (Str, Str) {
   else => ("Sail home?", "The summer is as good as over.")
 }
 
-// Only y confirms, so that a key that's held down can't.
 fn is_confirmed(edit app: App, question: Str, warning: Str) -> Bool {
   var is_yes = false
   ui.dialog("confirm", question, width: :fixed(40), () => {
     ui.label(warning)
-    is_yes = ui.is_pressed(:char('y'), help: "yes")
-    if ui.is_pressed(:char('n'), help: "no") or ui.is_pressed(:escape) { app.mode = :playing }
+    is_yes = is_answered_yes(edit app)
     ui.key_help()
   })
 
+  is_yes
+}
+
+// Only y confirms, so that a key that's held down can't. A no withdraws the question.
+fn is_answered_yes(edit app: App) -> Bool {
+  is_yes = ui.is_pressed(:char('y'), help: "yes")
+  if ui.is_pressed(:char('n'), help: "no") or ui.is_pressed(:escape) { app.mode = :playing }
   is_yes
 }

@@ -20,6 +20,12 @@ fn Player.frame_after(edit self, keys: Str) -> tui.Frame {
 // Returns the text on the screen after these keys.
 fn Player.press(edit self, keys: Str) -> Text { @frame_after(keys).text() }
 
+// Returns the text on the screen at this size.
+fn Player.resize(edit self, size: (Int, Int)) -> Text {
+  @session.resize(size)
+  @press("")
+}
+
 // The two characters that the map has for a spot.
 fn cell_at(screen: Str, spot: Spot) -> Text {
   screen.lines()[1 + grid.row(spot)].pad_end(chart.columns)[2 * grid.column(spot)..][..2]
@@ -330,8 +336,59 @@ test "the second map shows the island without her, and marks where that differs"
   }
 }
 
-test "in a small window, q quits at once" {
-  var player = Player(size: (40, 10))
+const plain_question = "Quit? This survey will be lost. Press y for yes or n for no."
+
+test "in a small window, quitting needs a yes too, and the question wraps" {
+  var player = Player(size: each((79, 24), (80, 23), (40, 10), (10, 10), (200, 1)))
+  expect player.press("q").words().list().join(" ") == plain_question
+  expect not player.session.has_quit()
+  _ = player.press("y")
+  expect player.session.has_quit()
+}
+
+test "withdrawing the question in a small window leaves her where she was" {
+  var player = Player()
+  _ = player.press("\r{right.repeat(3)}")
+  _ = player.resize((70, 20))
+  expect player.press("q").contains(plain_question)
+  expect player.press("{right}c?q\r").contains(plain_question)
+  expect player.press(each("n", escape)).contains("Enlarge")
+
+  screen = player.resize((80, 24))
+  expect screen.contains("G10, ") and screen.contains("23h00 left")
+  expect not screen.contains("Quit?") and not player.session.has_quit()
+}
+
+test "the question about quitting stays up through a resize, even with no room to read it" {
+  var player = Player()
+  _ = player.press("\r")
+  _ = player.resize((70, 20))
+  _ = player.press("q")
+  screen = player.resize((80, 24))
+  expect screen.contains("Quit?") and screen.contains("Summer 1 of 8")
+
+  _ = player.resize(each((1, 1), (0, 0), (0, 24), (80, 0)))
+  key = each("y", "n", escape)
+  _ = player.press(key)
+  expect player.session.has_quit() == (key == "y")
+  expect key == "y" or not player.resize((80, 24)).contains("Quit?")
+}
+
+test "the sailing question can't be answered in a small window" {
+  var player = Player()
+  _ = player.press("\r\r")
+  player.session.resize((70, 20))  // The key comes before the screen is drawn again.
+  expect player.press(each("y", "n", escape)).contains("Enlarge")
+
+  screen = player.resize((80, 24))
+  expect screen.contains("Island 3, 1965") and screen.contains("Sail home early?")
+}
+
+test "on the final map, q quits at once in a window of any size" {
+  var player = Player()
+  screen = player.finish("")
+  expect screen.contains("The final map") and screen.contains("Island 3, 1975")
+  _ = player.resize(each((80, 24), (70, 20), (1, 1)))
   _ = player.press("q")
   expect player.session.has_quit()
 }
