@@ -164,6 +164,7 @@ fn is_confirmed(edit app: App, question: Str, warning: Str) -> Bool {
   ui.dialog("confirm", question, width: :fixed(40), () => {
     ui.label(warning)
     is_yes = is_answered_yes(edit app)
+    quit_key(edit app)  // While a dialog is open, the page's keys don't work.
     ui.key_help()
   })
 

@@ -384,6 +384,32 @@ test "the sailing question can't be answered in a small window" {
   expect screen.contains("Island 3, 1965") and screen.contains("Sail home early?")
 }
 
+test "q puts its question in place of the one about sailing" {
+  var player = Player()
+  _ = player.press("\r\r")
+  _ = player.resize((70, 20))
+  expect player.press("y").contains("Enlarge")
+  var screen = player.resize((80, 24))
+  expect screen.contains("Island 3, 1965") and screen.contains("Sail home early?")
+
+  _ = player.resize(each((80, 24), (70, 20)))
+  screen = player.press("q")
+  expect screen.contains("Quit?") and not screen.contains("Sail home")
+
+  _ = player.press(each("n", escape))
+  screen = player.resize((80, 24))
+  expect screen.contains("D10, sand, 1965") and screen.contains("24h00 left")
+  expect not screen.contains("Quit?") and not screen.contains("Sail home")
+}
+
+test "once q has taken the sailing question's place, y quits and doesn't sail" {
+  var player = Player()
+  screen = player.press("\r{pacing(each(0, 70))}\rq\r")
+  expect screen.contains("Quit?") and not player.session.has_quit()
+  _ = player.press("y")
+  expect player.session.has_quit() and calendar(player.app.trip.year) == 1965
+}
+
 test "on the final map, q quits at once in a window of any size" {
   var player = Player()
   screen = player.finish("")
