@@ -502,3 +502,99 @@ test "on land, the notebook's map and the final map have a letter just where the
       == (player.app.trip.notebook.plant_at(spot) is not none)
   }
 }
+
+table Press | keys: Str {
+  enter     | "\r"
+  yes       | "y"
+  no        | "n"
+  back      | escape
+  quit      | "q"
+  help      | "?"
+  east      | "l"
+  clean     | "c"
+}
+
+table Window | size: (Int, Int) | is_playable: Bool {
+  usual      | (80, 24)         | true
+  large      | (120, 40)        | true
+  narrow     | (79, 24)         | false
+  short      | (80, 23)         | false
+  tiny       | (1, 1)           | false
+}
+
+// What's in front of the game. A `page` is the help or the notebook, which `closed_by` also closes.
+type Front = nothing | page(closed_by: Press) | sailing | quitting
+
+// A model of the questions, from the rules in NOTES.md alone. After summer 8 comes the final map.
+data Questions {
+  summer: Int,
+  is_ashore: Bool = true,
+  front: Front = :nothing,
+  has_quit: Bool = false,
+}
+
+fn Questions.press(edit self, key: Press, window: Window) {
+  if @summer > 8 {
+    @has_quit = key is :quit
+    return
+  }
+
+  match (@front, key) {
+    (_, :quit) => @front = :quitting
+    (:quitting, :yes) => @has_quit = true
+    (:quitting, :no | :back) => @front = :nothing
+    _ if not window.is_playable => {}
+    (:sailing, :yes) => (@summer, @is_ashore, @front) = (@summer + 1, false, :nothing)
+    (:sailing, :no | :back) => @front = :nothing
+    (:page(closed_by), _) if key == closed_by or key is :enter | :back => @front = :nothing
+    (:nothing, :enter) => if @is_ashore { @front = :sailing } else { @is_ashore = true }
+    (:nothing, :no | :help) => @front = :page(key)
+    else => {}
+  }
+}
+
+// Presses a key in a window of some size, and compares what happens with the model.
+fn Player.check_key(edit self, edit model: Questions, key: Press, window: Window) {
+  before = copy @app.trip
+  was = model
+  @session.resize(window.size)
+  screen = @press(key.keys)
+  model.press(key, window)
+
+  trip = @app.trip
+  expect @session.has_quit() == model.has_quit
+  expect calendar(trip.year) == if model.summer > 8 { 1975 } else { 1964 + model.summer }
+  expect (trip.place is :ashore(_)) == model.is_ashore
+  if model.has_quit { return }
+
+  expect screen.contains("Sail home") == (model.front is :sailing and window.is_playable)
+  expect window is :tiny or screen.contains("Quit?") == (model.front is :quitting)
+
+  is_play = window.is_playable and was.front is :nothing and key is :east | :clean
+  if not is_play and model.summer == was.summer and model.is_ashore == was.is_ashore {
+    expect trip.notebook == before.notebook and trip.boots == before.boots
+    expect trip.place == before.place and trip.minutes_left == before.minutes_left
+  }
+}
+
+test "under any keys and resizing, the questions follow their rules" (seed: u32) {
+  var rng = random.new(seed)
+  for (summer, steps) in [(1, 0), (1, 70), (8, 0), (8, 70)] {
+    var player = Player(), model = Questions { summer }
+    _ = player.press("{"\r\ry".repeat(summer - 1)}\r{pacing(steps)}")
+    for _ in 0..40 {
+      key = rng.choice(Press.all) else panic("there are keys")
+      window = rng.choice(Window.all) else panic("there are windows")
+      player.check_key(edit model, key, window)
+      if model.has_quit { break }
+    }
+  }
+}
+
+test "questions that are asked and withdrawn at every step don't change how a game ends" {
+  island_number = each(0..3)
+  var steady = Player(island_number), wavering = Player(island_number)
+  screen = steady.finish(long_walk)
+  expect wavering.finish(long_walk.char_list().map(key => "\rnqn\rqn{key}").join("")) == screen
+  expect wavering.app.trip.verdict() == steady.app.trip.verdict()
+}
