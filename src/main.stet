@@ -7,6 +7,7 @@ import screen_io { ScreenIo }
 import terminal
 import extra/term_ui as ui
 import ./app { App }
+import ./expedition { Expedition }
 import ./island { Island }
 import ./view
 import ./winter
@@ -16,6 +17,11 @@ claim never uses Island.arrive except [winter.pass]
 claim never uses Island.spread except [winter.pass]
 claim never uses Island.enrich except [winter.pass]
 claim never uses Island.wither except [winter.pass]
+
+// There's no way to sail or to quit but those that view.window's claims cover.
+claim never uses Expedition.sail_home except [App.sail_home]
+claim never uses App.sail_home except [view.window]
+claim never uses ui.quit except [view.window]
 
 // Survey a newborn island, and try not to change what grows there.
 data Options {

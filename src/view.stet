@@ -23,14 +23,41 @@ table keys_for(direction: Direction) -> [Key; 3] {
 
 // This runs again after every key, so the state changes only inside a handler.
 pub fn show(edit app: App) {
-  ui.with_size((columns, rows) => {
-    if columns < screen_columns or rows < screen_rows {
-      small_window(edit app)
-    } else {
-      margins = ((columns - screen_columns) / 2, (rows - screen_rows) / 2)
-      ui.column(height: :fill, padding: margins, style: page_style, () => page(edit app))
-    }
-  })
+  ui.with_size((columns, rows) => window(edit app, columns, rows))
+}
+
+fn window(edit app: App, columns: Size, rows: Size) {
+  // A summer ends only at a yes to the sailing question, in a window that's large enough.
+  claim before App.sail_home(_) {
+    old app.mode is :asking_to_sail
+      and ui.is_pressed(key: :char('y')) returned true
+      and columns >= 80
+      and rows >= 24
+  }
+
+  // Before the final map, the game ends only at a yes to the question about quitting.
+  claim before ui.quit() {
+    old app.final is not none
+      or (old app.mode is :asking_to_quit and ui.is_pressed(key: :char('y')) returned true)
+  }
+
+  // The keys that ask and withdraw a question never change the expedition.
+  spec is_ashore = (old app).trip.place is :ashore(_)
+  claim identical(app.trip, old app.trip) or any ui.is_pressed(key: pressed) returned true {
+    not (pressed is :char('q') | :char('n') | :escape or (pressed is :enter and is_ashore))
+  }
+
+  // While a question is up, nothing but sailing changes the expedition.
+  claim if old app.mode is :asking_to_sail | :asking_to_quit and App.sail_home never called {
+    identical(app.trip, old app.trip)
+  }
+
+  if columns < screen_columns or rows < screen_rows {
+    small_window(edit app)
+  } else {
+    margins = ((columns - screen_columns) / 2, (rows - screen_rows) / 2)
+    ui.column(height: :fill, padding: margins, style: page_style, () => page(edit app))
+  }
 }
 
 // The game is paused. She can still quit, even if there's no room to show any of this.
@@ -42,13 +69,12 @@ fn small_window(edit app: App) {
     ui.text(
       "The island needs {screen_columns} columns and {screen_rows} rows. Enlarge the window, or press q to quit."
     )
-    quit_key(edit app)
+    if app.final is none { quit_key(edit app) } else if ui.is_pressed(:char('q')) { ui.quit() }
   }
 }
 
 fn page(edit app: App) {
   title_bar(app)
-  quit_key(edit app)
   if edit app.final is some(final) { return last_screen(app.trip, edit final) }
 
   if app.mode is :helping { help.show() } else { survey(app) }
@@ -62,6 +88,8 @@ fn page(edit app: App) {
     }
     :asking_to_quit => if is_confirmed(edit app, "Quit?", "This survey will be lost.") { ui.quit() }
   }
+
+  quit_key(edit app)
 }
 
 fn title_bar(app: App) {
@@ -124,6 +152,7 @@ fn close_on(edit app: App, key: Char) {
 fn last_screen(trip: Expedition, edit final: Reveal) {
   final_map.show(trip, edit final)
   key_line("left/right other maps   up/down your colonies")
+  if ui.is_pressed(:char('q')) { ui.quit() }
 
   // The list has taken the up and down arrows, but not the letters that stand for them.
   if pressed_direction() is some(direction) {
@@ -134,10 +163,8 @@ fn last_screen(trip: Expedition, edit final: Reveal) {
   }
 }
 
-// On the final map, there's nothing left to lose.
 fn quit_key(edit app: App) {
-  if not ui.is_pressed(:char('q')) { return }
-  if app.final is none { app.mode = :asking_to_quit } else { ui.quit() }
+  if ui.is_pressed(:char('q')) { app.mode = :asking_to_quit }
 }
 
 fn pressed_direction() -> Direction? {
