@@ -11,11 +11,12 @@ It needs a terminal of at least 80 by 24, and looks best in 256 colors, but can 
 | Key | What it does |
 |-|-|
 | arrows, `hjkl` or `wasd` | Choose a shore, or walk. On the final map, choose a colony or another map |
-| Enter | Land, or sail home |
+| Enter | Land, or sail home, which always asks first |
 | `c` | Clean your boots |
 | `n` | Read the notebook at any spot |
 | `?` | Explain the map, the ground and the score |
-| `q` | Quit |
+| `q` | Quit, which asks first until the final map |
+| `y` | Answer yes to a question. `n` or Esc withdraws it |
 
 You get 1 point for each wild plant that you record and 5 for each wild species, and lose 2 for each plant of your own on the final map. Never cleaning scores about 55, and always cleaning about 105. To do better, use the field guide, and clean only before ground that suits what you may be carrying.
 
@@ -30,6 +31,7 @@ These hold for every island and every way of playing. They're about the game's s
 - **The notebook** starts empty. It changes only at the spot where you stand, and there it says what's really on the ground.
 - **Cleaning** leaves no seed on your boots, and no warning. You're warned of every species that they carry, and of each that you've trodden on since you cleaned them that summer. With no warning, a step drops nothing.
 - **Time.** You can always take a step on land that you have time for. A step costs time and cleaning costs an hour, and one that's refused changes nothing. You only get more time in a new year, and you retire when you sail home from the last summer.
+- **Sailing and quitting.** A summer ends only at a `y` to the sailing question, in a window of at least 80 by 24. Before the final map, the game quits only at a `y` to the question about quitting, apart from Ctrl-C or a signal. `q`, `n`, Esc, and Enter ashore never change the time, the island, your boots or your notebook, and while a question is up, nothing but sailing does. This takes the terminal library's word for the key and the window's size.
 
 The proofs are about calls that return, so they don't rule out a crash. They take the table of species as given, and say nothing of how the dice fall.
 
@@ -39,7 +41,8 @@ The proofs are about calls that return, so they don't rule out a crash. They tak
 - The shape of an island: all of it can be reached on foot, and salt falls off from the shore.
 - Which ground can be walked on, how many minutes each kind takes, and what you can glimpse.
 - Adding up the score, and that thoughtful cleaning beats both extremes, which automatic players check.
-- The keys, and everything on the screen. Tests play whole games, and compare the notebook's map, the warning, the final maps and the score sheet with what happened. They also check that no mark on the map has two meanings, and that nothing is drawn in the color of its background, in 16 colors or 256.
+- Which keys bring up a question or withdraw it, that `y` does answer it, how it's worded, and that it stays up through a resize. Random keys and resizes are compared with a model of those rules.
+- The other keys, and everything on the screen. Tests play whole games, and compare the notebook's map, the warning, the final maps and the score sheet with what happened. They also check that no mark on the map has two meanings, and that nothing is drawn in the color of its background, in 16 colors or 256.
 
 ## What's checked as it runs
 Indexes and arithmetic that the compiler can't prove safe are checked, as are a few facts about the island's shape, such as that the boat has sea to lie in. None has failed in a test.
