@@ -57,6 +57,9 @@ pub fn faded_tile(species: Species) -> Tile {
   Tile { text: "{species.letter.lower_ascii()} ", style }
 }
 
+// A plant's tile, for one that the notebook has as hers.
+pub fn Tile.noted_as_hers(self) -> Tile { Tile { ..self, text: "{@text[..1]}!" } }
+
 pub fn glimpse_tile(ground: Ground) -> Tile {
   Tile {
     text: "? ",
@@ -115,7 +118,8 @@ fn noted_tile(trip: Expedition, spot: Spot) -> Tile {
   entry = trip.notebook.entries[spot] else return bare
   is_fresh = entry.year == trip.year
   if entry.plant is some(species) {
-    return if is_fresh { plant_tile(species) } else { faded_tile(species) }
+    tile = if is_fresh { plant_tile(species) } else { faded_tile(species) }
+    return if entry.origin == :yours { tile.noted_as_hers() } else { tile }
   }
 
   Tile {

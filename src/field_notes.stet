@@ -92,7 +92,10 @@ pub fn entry_line(trip: Expedition, spot: Spot) -> Text {
   if trip.ground(spot) is :sea { return "{place}." }
   entry = trip.notebook.entries[spot] else return "{place}: not visited."
   seen = "{place}, {calendar(entry.year)}: soil {entry.soil}, salt {entry.salt}"
-  if entry.plant is some(species) { return "{seen}, {species.title}." }
+  if entry.plant is some(species) {
+    origin = entry.origin else return "{seen}, {species.title}."
+    return "{seen}, {species.title}, {origin.name}."
+  }
 
   suited = Species.all.filter(species => species.can_grow(entry.soil, entry.salt))
   letters = suited.map(species => species.letter).join(" ")

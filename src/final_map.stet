@@ -89,7 +89,10 @@ fn caption(final: Reveal) -> List<Run> {
         (chart.changed_tile(:moss), "different, at {changed.with_noun("spot", "spots")}"),
       ]
     }
-    :notebook => [(chart.faded_tile(:moss), "as you last saw it")]
+    :notebook => [
+      (chart.faded_tile(:moss), "as you last saw it"),
+      (chart.faded_tile(:moss).noted_as_hers(), "noted as yours"),
+    ]
   }
 
   var runs: List<Run> = [title]

@@ -3,7 +3,10 @@ import ./grid { Spot }
 import ./island { Island }
 import ./species { Salt, Soil, Species }
 
-pub data Entry { year: Int, soil: Soil, salt: Salt, plant: Species? }
+pub type Origin = yours | wild
+
+// It has an `origin` only if she knew whose the plant was when she stood there.
+pub data Entry { year: Int, soil: Soil, salt: Salt, plant: Species?, origin: Origin? = none }
 
 // What she finds when she stands on a spot.
 pub fn look(island: Island, spot: Spot, year: Int) -> Entry {
@@ -15,7 +18,18 @@ pub fn look(island: Island, spot: Spot, year: Int) -> Entry {
     none => result.plant is none
   }
 
-  Entry { year, soil: island.soils[spot], salt: island.salt(spot), plant: island.species_at(spot) }
+  Entry {
+    year,
+    soil: island.soils[spot],
+    salt: island.salt(spot),
+    plant: island.species_at(spot),
+    origin: known_origin(island, spot),
+  }
+}
+
+// Plantain only travels by boot, so she needs nothing to tell her that it's hers.
+fn known_origin(island: Island, spot: Spot) -> Origin? {
+  if island.species_at(spot) == :plantain { :yours } else { none }
 }
 
 pub type Notebook { pub readonly entries: List<Entry?> } where entries.size == grid.spot_count
@@ -25,6 +39,8 @@ pub fn Notebook.new() -> Notebook {
 }
 
 pub fn Notebook.plant_at(self, spot: Spot) -> Species? { (try @entries[spot]).plant }
+
+pub fn Notebook.origin_at(self, spot: Spot) -> Origin? { (try @entries[spot]).origin }
 
 pub fn Notebook.write(edit self, spot: Spot, entry: Entry) { @entries[spot] = entry }
 

@@ -228,7 +228,7 @@ test "the screen keeps what she saw at each spot, through every winter" {
       screen = player.press(if step == 0 { "" } else { any_arrow(edit rng) })
       here = player.app.focus()
       sightings[here] = Sighting {
-        line: screen.lines()[grid.height + 2].trim(),
+        line: entry_on(screen),
         letter: cell_at(screen, here)[1..].trim(),
       }
     }
@@ -239,7 +239,8 @@ test "the screen keeps what she saw at each spot, through every winter" {
       expect field_notes.entry_line(player.app.trip, spot) == sighting.line
       cell = cell_at(screen, spot)
       if not sighting.letter.is_empty() {
-        expect cell == "{sighting.letter.lower_ascii()} "
+        mark = if sighting.letter == "P" { "!" } else { " " }
+        expect cell == "{sighting.letter.lower_ascii()}{mark}"
       } else if not (cell == "? " and player.app.trip.glimpses.has(spot)) {
         expect cell[..1] == chart.ground_tile(player.app.trip.ground(spot)).text[..1]
         expect sighting.line.contains("soil {cell[1..]},")
@@ -597,4 +598,25 @@ test "questions that are asked and withdrawn at every step don't change how a ga
   screen = steady.finish(long_walk)
   expect wavering.finish(long_walk.char_list().map(key => "\rnqn\rqn{key}").join("")) == screen
   expect wavering.app.trip.verdict() == steady.app.trip.verdict()
+}
+
+// The spot with a name such as F10.
+fn spot_named(name: Str) -> Spot { grid.spots_where(spot => grid.label(spot) == name)[0] }
+
+// The notebook's entry for the spot that the screen describes.
+fn entry_on(screen: Str) -> Text { screen.lines()[grid.height + 2].trim() }
+
+// She drops a seed of plantain on F10 in 1965, and comes back to it in 1966.
+const to_her_plantain = "\rll\ry\rll"
+
+test "she knows plantain as hers, and the map marks it in that summer and later ones" {
+  var player = Player()
+  var screen = player.press(to_her_plantain)
+  expect entry_on(screen) == "F10, ash, 1966: soil 1, salt 1, plantain, yours."
+  expect screen.contains("23h20 left") and cell_at(screen, spot_named("F10")) == "@P"
+  expect cell_at(player.press("h"), spot_named("F10")) == "P!"
+  expect cell_at(player.press("\ry"), spot_named("F10")) == "p!"
+
+  screen = player.press("{"\r\ry".repeat(6)}h")
+  expect cell_at(screen, spot_named("F10")) == "p!" and screen.contains("m! noted as yours")
 }
