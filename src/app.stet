@@ -1,6 +1,7 @@
 // The state of the interface, and what the player can do to it.
 import ./expedition { Expedition, Finding, Refusal }
 import ./grid { Direction, Spot }
+import ./island { Seed }
 import ./species { Carrier }
 import ./verdict { Blame, Verdict, is_exact_blame }
 import ./winter
@@ -98,6 +99,11 @@ pub fn App.clean_boots(edit self) {
   )
 }
 
+pub fn App.examine(edit self) {
+  founder = @trip.examine() catch refusal { return @refuse(refusal) }
+  @report(diagnosis(founder))
+}
+
 pub fn App.sail_home(edit self) {
   // The last voyage brings up the final map, with the expedition's own verdict.
   claim if (old @trip).place is :ashore(_) { @final?.verdict == @trip.verdict() }
@@ -122,6 +128,9 @@ table explain(refusal: Refusal) -> Str {
   :water         => "That's the sea."
   :too_late      => "There isn't time for that. Press Enter for the boat."
   :already_clean => "Your boots are clean already."
+  :no_plant      => "There's no plant here."
+  :already_known => "You already know whose this plant is."
+  :no_slide      => "You have no slides left this summer."
 }
 
 fn describe(finding: Finding) -> Text {
@@ -132,6 +141,16 @@ fn describe(finding: Finding) -> Text {
     :new_plant(species) => "You kneel and record {species.title}."
     :new_species(species) =>
       "A first for the island: {species.title}! {arrival_guess(species.carrier)}"
+  }
+}
+
+// What a slide shows of a plant that descends from this seed.
+fn diagnosis(founder: Seed) -> Text {
+  (title, year, spot) = (founder.species.title, calendar(founder.year), grid.label(founder.spot))
+  if founder.carrier == :boots {
+    "This {title} is yours. Its colony came on your boots in {year}, from {founder.source_name()} to {spot}."
+  } else {
+    "This {title} is wild. Its colony came by {founder.carrier.name} in {year} to {spot}."
   }
 }
 

@@ -3,7 +3,7 @@
 import random
 import ./boots { Boots, Clinging }
 import ./grid { Direction, Spot }
-import ./island { Island, Seed }
+import ./island { Colony, Island, Seed }
 import ./notebook { Notebook, look }
 import ./species { Species }
 import ./terrain { Ground, Terrain }
@@ -20,8 +20,11 @@ pub const days_per_summer = 3
 pub const minutes_per_day = 8 * 60
 pub const minutes_per_summer = days_per_summer * minutes_per_day
 pub const minutes_to_clean = 60
+pub const minutes_to_examine = 40
+pub const slides_per_summer = 3
 
 pub type Minutes = Int where 0 <= it <= minutes_per_summer
+pub type Slides = Int where 0 <= it <= slides_per_summer
 
 // Returns none for ground that can't be walked on.
 pub table minutes_to_enter(ground: Ground) -> Minutes? {
@@ -38,7 +41,14 @@ table sight_from(ground: Ground) -> Int {
 
 pub type Place = on_boat | ashore(Spot) | retired
 
-pub type Refusal = wrong_place | water | too_late | already_clean
+pub type Refusal =
+  | wrong_place
+  | water
+  | too_late
+  | already_clean
+  | no_plant
+  | already_known
+  | no_slide
 
 // How a spot compares with what the notebook had for it.
 pub type Finding = bare | gone(Species) | known(Species) | new_plant(Species) | new_species(Species)
@@ -48,6 +58,7 @@ pub type Expedition {
   pub readonly year: Int,
   pub readonly place: Place = :on_boat,
   pub readonly minutes_left: Minutes = minutes_per_summer,
+  pub readonly slides_left: Slides = slides_per_summer,
   pub readonly boots: Boots,
   pub readonly notebook: Notebook,
   // Where she has seen something green from a distance this summer.
@@ -56,6 +67,7 @@ pub type Expedition {
   // Every seed that has fallen from her boots, in any year.
   dropped: List<Seed> = [],
   records: List<Record> = [],
+  examined: List<Colony> = [],
   rng: random.Rng,
 }
   claim if @place is :retired { @year == final_map_year } else { first_year <= @year <= last_year }
@@ -116,7 +128,9 @@ pub type Expedition {
       @notebook.entries[spot] == (old @notebook).entries[spot] or @place == :ashore(spot)
     }
   }
-  claim if @place is :ashore(spot) { @notebook.entries[spot] == look(@island, spot, @year) }
+  claim if @place is :ashore(spot) {
+    @notebook.entries[spot] == look(@island, spot, @year, @examined)
+  }
 
   // She gains a record just when the plant underfoot is new to the notebook, and it's struck out
   // just if that plant descends from a seed off her boots.
@@ -233,6 +247,21 @@ pub fn Expedition.clean_boots(edit self) -> Size {
   @boots.clean()
 }
 
+// Returns the arrival that the plant underfoot descends from. From now on she knows its colony.
+pub fn Expedition.examine(edit self) -> Seed {
+  :ashore(here) = @place else fail Refusal.wrong_place
+  colony = @island.plants[here] else fail Refusal.no_plant
+  if @notebook.origin_at(here) is not none { fail Refusal.already_known }
+  if @slides_left == 0 { fail Refusal.no_slide }
+  if minutes_to_examine > @minutes_left { fail Refusal.too_late }
+
+  @minutes_left -= minutes_to_examine
+  @slides_left -= 1
+  @examined.push(colony)
+  @notebook.write(here, look(@island, here, @year, @examined))
+  @island.arrivals[colony]
+}
+
 // The boat fetches her from wherever she is. It's back in a year, unless this was her last summer.
 pub fn Expedition.sail_home(edit self) {
   claim fails == (old @place is not :ashore(_))
@@ -280,6 +309,7 @@ pub fn Expedition.sail_home(edit self) {
 
   @year = next_year
   @minutes_left = minutes_per_summer
+  @slides_left = slides_per_summer
   @boots = Boots.from_mainland(edit @rng)
   @glimpses = if is_last { Set() } else { seen_from_boat(@island) }
 }
@@ -317,7 +347,7 @@ fn Expedition.visit(edit self, spot: Spot) -> Finding {
   }
 
   @place = :ashore(spot)
-  @notebook.write(spot, look(@island, spot, @year))
+  @notebook.write(spot, look(@island, spot, @year, @examined))
   @glimpses.extend(seen_from(@island, spot))
   if @island.species_at(spot) is some(species) { @boots.tread_on(species, spot, edit @rng) }
   finding

@@ -1,4 +1,4 @@
-// The writing around the map: the time, her boots, the field guide and the notebook's entries.
+// The writing around the map: her time, slides and boots, the field guide and notebook entries.
 import extra/term_ui as ui
 import extra/tui { Run, Style }
 import ./app { calendar }
@@ -19,7 +19,9 @@ pub fn swatch(tile: Tile) -> Run { Run { text: tile.text, style: tile.style } }
 
 pub fn sidebar(trip: Expedition) {
   summers = expedition.last_year - expedition.first_year + 1
-  ui.label("Summer {trip.year - expedition.first_year + 1} of {summers}", style: heading)
+  summer = "Summer {trip.year - expedition.first_year + 1} of {summers}"
+  slides = trip.slides_left.with_noun("slide", "slides")
+  ui.styled_text([Run { text: summer, style: heading }, Run { text: "  {slides}" }], wraps: false)
   hours_left = "{trip.minutes_left / 60}h{(trip.minutes_left % 60).zero_pad(2)} left"
   ui.label("{clock(trip.minutes_left)}   {hours_left}")
   ui.progress_bar(

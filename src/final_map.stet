@@ -127,12 +127,11 @@ fn story(final: Reveal) -> Text {
 
 fn colony_story(blame: Blame) -> Text {
   seed = blame.founder
-  source = if seed.source is some(spot) { grid.label(spot) } else { "the mainland" }
   fate = if blame.plants == 0 {
     "It took root, but its line has died out."
   } else {
     "Its colony now has {blame.plants.with_noun("plant", "plants")}."
   }
 
-  "In {calendar(seed.year)} you carried a seed of {seed.species.title} from {source} to {grid.label(seed.spot)}. {fate}"
+  "In {calendar(seed.year)} you carried a seed of {seed.species.title} from {seed.source_name()} to {grid.label(seed.spot)}. {fate}"
 }

@@ -8,6 +8,11 @@ import ./terrain { Terrain }
 // didn't come from overseas. `year` is that of the summer before it sprouts.
 pub data Seed { species: Species, carrier: Carrier, spot: Spot, year: Int, source: Spot? = none }
 
+// Where a seed off her boots was picked up.
+pub fn Seed.source_name(self) -> Text {
+  if @source is some(spot) { grid.label(spot) } else { "the mainland" }
+}
+
 // A colony is all the plants that descend from one arrival. It's known by that arrival's position
 // in `Island.arrivals`.
 pub type Colony = Size

@@ -1,6 +1,6 @@
 // What the botanist last saw at each spot. It doesn't follow the island, so it goes out of date.
 import ./grid { Spot }
-import ./island { Island }
+import ./island { Colony, Island }
 import ./species { Salt, Soil, Species }
 
 pub type Origin = yours | wild
@@ -8,8 +8,8 @@ pub type Origin = yours | wild
 // It has an `origin` only if she knew whose the plant was when she stood there.
 pub data Entry { year: Int, soil: Soil, salt: Salt, plant: Species?, origin: Origin? = none }
 
-// What she finds when she stands on a spot.
-pub fn look(island: Island, spot: Spot, year: Int) -> Entry {
+// What she finds when she stands on a spot, having `examined` some colonies.
+pub fn look(island: Island, spot: Spot, year: Int, examined: [Colony]) -> Entry {
   claim result.year == year
     and result.soil == island.soils[spot]
     and result.salt == island.terrain.salt(spot)
@@ -23,13 +23,15 @@ pub fn look(island: Island, spot: Spot, year: Int) -> Entry {
     soil: island.soils[spot],
     salt: island.salt(spot),
     plant: island.species_at(spot),
-    origin: known_origin(island, spot),
+    origin: known_origin(island, spot, examined),
   }
 }
 
 // Plantain only travels by boot, so she needs nothing to tell her that it's hers.
-fn known_origin(island: Island, spot: Spot) -> Origin? {
-  if island.species_at(spot) == :plantain { :yours } else { none }
+fn known_origin(island: Island, spot: Spot, examined: [Colony]) -> Origin? {
+  colony = try island.plants[spot]
+  if island.species_at(spot) != :plantain and not examined.has(colony) { return none }
+  if island.is_her_doing(spot) { :yours } else { :wild }
 }
 
 pub type Notebook { pub readonly entries: List<Entry?> } where entries.size == grid.spot_count

@@ -124,6 +124,7 @@ fn playing_keys(edit app: App) {
     key_line("arrows walk   c clean boots   n notebook   Enter sail home   ? help")
     if pressed_direction() is some(direction) { app.walk(direction) }
     if ui.is_pressed(:char('c')) { app.clean_boots() }
+    if ui.is_pressed(:char('x')) { app.examine() }
     if ui.is_pressed(:enter) { app.mode = :asking_to_sail }
   }
 

@@ -620,3 +620,103 @@ test "she knows plantain as hers, and the map marks it in that summer and later 
   screen = player.press("{"\r\ry".repeat(6)}h")
   expect cell_at(screen, spot_named("F10")) == "p!" and screen.contains("m! noted as yours")
 }
+
+// The words on the screen, wherever its lines break.
+fn words_on(screen: Str) -> Text { screen.words().list().join(" ") }
+
+fn looks_the_same(trip: Expedition, before: Expedition) -> Bool {
+  (trip.year, trip.place, trip.minutes_left, trip.slides_left)
+      == (before.year, before.place, before.minutes_left, before.slides_left)
+    and trip.notebook == before.notebook
+    and trip.boots == before.boots
+    and trip.glimpses == before.glimpses
+}
+
+// Presses a key that's refused, and sees that it says why, asks nothing and costs nothing.
+fn Player.check_refusal(edit self, key: Str, reason: Str) {
+  before = copy @app.trip
+  expect @press(key).contains(reason)
+  expect @app.mode is :playing and looks_the_same(@app.trip, before)
+}
+
+const to_wild_moss = "\rcllllllkl"  // at K9, in 1965
+
+test "examining a wild plant tells of its arrival, and she knows its colony where she stands" {
+  var player = Player()
+  var screen = player.press(to_wild_moss)
+  expect entry_on(screen) == "K9, crater rim, 1965: soil 0, salt 0, moss."
+  expect screen.contains("20h00 left") and screen.contains("3 slides")
+
+  screen = player.press("x")
+  expect screen.contains("This moss is wild. Its colony came by wind in 1963 to K9.")
+  expect screen.contains("19h20 left") and screen.contains("2 slides")
+  expect entry_on(screen).ends_with("moss, wild.")
+
+  screen = player.press("nh")
+  expect entry_on(screen).starts_with("J9") and entry_on(screen).ends_with("moss.")
+  screen = player.press("nh")
+  expect entry_on(screen).starts_with("J9") and entry_on(screen).ends_with("moss, wild.")
+  expect cell_at(screen, spot_named("K9")) == "M "
+  expect screen.contains("19h00 left") and screen.contains("2 slides")
+  player.check_refusal("x", "You already know whose this plant is.")
+}
+
+// She carries moss from K9 to I9 in 1965, and comes back to it in 1966.
+const to_her_moss = "\rcllllllklhh\ry\rclllllk"
+
+test "examining her own plant tells where she picked up the seed, and nothing of other colonies" {
+  var player = Player()
+  var screen = player.press("{to_her_moss}x")
+  expect screen.contains(
+    "This moss is yours. Its colony came on your boots in 1965, from K9 to I9."
+  )
+  expect entry_on(screen).ends_with("moss, yours.") and screen.contains("20h20 left")
+
+  screen = player.press("l")
+  expect entry_on(screen).starts_with("J9") and entry_on(screen).ends_with("moss.")
+  expect cell_at(screen, spot_named("I9")) == "M!"
+
+  screen = player.press("\ry")
+  expect screen.contains("Island 3, 1967") and screen.contains("3 slides")
+  expect cell_at(screen, spot_named("I9")) == "m!"
+}
+
+test "she has three slides in a summer, however many she left in earlier ones" {
+  var player = Player()
+  _ = player.press("\r\ry\r\ry\rc")
+  for (walk, spot, species, slides) in [
+    ("k", "D9", "sea rocket", "2 slides"),
+    ("kklll", "G7", "moss", "1 slide "),
+    ("kl", "H6", "cottongrass", "0 slides"),
+  ] {
+    screen = player.press("{walk}x")
+    expect entry_on(screen).starts_with(spot) and screen.contains("This {species} is wild.")
+    expect words_on(screen).contains(slides)
+  }
+
+  screen = player.press("jjjl")
+  expect entry_on(screen).starts_with("I9") and entry_on(screen).ends_with("moss.")
+  expect screen.contains("17h00 left")
+  player.check_refusal("x", "You have no slides left this summer.")
+}
+
+test "x is refused on bare ground and on plantain" {
+  var player = Player()
+  _ = player.press(to_her_plantain)
+  player.check_refusal("x", "You already know whose this plant is.")
+  _ = player.press("h")
+  player.check_refusal("x", "There's no plant here.")
+}
+
+const to_sandwort = "l\rk"  // at V9, in 1965
+
+test "examining can take the summer's last 40 minutes, but not its last 20" {
+  var player = Player()
+  expect player.press("{to_sandwort}{pacing(70)}").contains("0h20 left")
+  player.check_refusal("x", "There isn't time for that.")
+
+  player = Player()
+  words = words_on(player.press("l\rck{pacing(66)}x"))
+  expect words.contains("This sandwort is wild.") and words.contains("0h00 left")
+  expect words.contains("The light is going. Press Enter for the boat.")
+}
