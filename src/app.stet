@@ -12,7 +12,7 @@ const eruption = 1963
 pub fn calendar(year: Int) -> Int { eruption + year }
 
 // What the keys do at present. While she's `reading` the notebook, they move a cursor.
-pub type Mode = playing | reading(Spot) | helping | asking_to_sail | asking_to_quit
+pub type Mode = playing | reading(Spot) | helping | asking_to_sail | asking_to_pull | asking_to_quit
 
 pub table Page | title: Str {
   blame        | "The final map"
@@ -102,6 +102,18 @@ pub fn App.clean_boots(edit self) {
 pub fn App.examine(edit self) {
   founder = @trip.examine() catch refusal { return @refuse(refusal) }
   @report(diagnosis(founder))
+}
+
+// She's asked first, unless she knows the plant as hers.
+pub fn App.pull_or_ask(edit self) {
+  here = @trip.spot_to_pull() catch refusal { return @refuse(refusal) }
+  if @trip.notebook.origin_at(here) == :yours { @pull() } else { @mode = :asking_to_pull }
+}
+
+pub fn App.pull(edit self) {
+  @mode = :playing
+  species = @trip.pull() catch refusal { return @refuse(refusal) }
+  @report("You pull up the {species.title}.")
 }
 
 pub fn App.sail_home(edit self) {

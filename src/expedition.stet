@@ -21,6 +21,7 @@ pub const minutes_per_day = 8 * 60
 pub const minutes_per_summer = days_per_summer * minutes_per_day
 pub const minutes_to_clean = 60
 pub const minutes_to_examine = 40
+pub const minutes_to_pull = 20
 pub const slides_per_summer = 3
 
 pub type Minutes = Int where 0 <= it <= minutes_per_summer
@@ -68,6 +69,8 @@ pub type Expedition {
   dropped: List<Seed> = [],
   records: List<Record> = [],
   examined: List<Colony> = [],
+  // The colony of each plant that she has pulled up.
+  pulled: List<Colony> = [],
   rng: random.Rng,
 }
   claim if @place is :retired { @year == final_map_year } else { first_year <= @year <= last_year }
@@ -260,6 +263,27 @@ pub fn Expedition.examine(edit self) -> Seed {
   @examined.push(colony)
   @notebook.write(here, look(@island, here, @year, @examined))
   @island.arrivals[colony]
+}
+
+// The spot that she'd pull a plant from. It fails if she can't.
+pub fn Expedition.spot_to_pull(self) -> Spot {
+  :ashore(here) = @place else fail Refusal.wrong_place
+  if @island.plants[here] is none { fail Refusal.no_plant }
+  if minutes_to_pull > @minutes_left { fail Refusal.too_late }
+  here
+}
+
+// Returns the plant's species, and nothing that would tell her whose it was.
+pub fn Expedition.pull(edit self) -> Species {
+  here = @spot_to_pull()
+  colony = @island.plants[here] else panic("there's a plant to pull")
+
+  @minutes_left -= minutes_to_pull
+  @pulled.push(colony)
+  @island.wither(here)
+  @notebook.write(here, look(@island, here, @year, @examined))
+  _ = @glimpses.swap_remove(here)
+  @island.arrivals[colony].species
 }
 
 // The boat fetches her from wherever she is. It's back in a year, unless this was her last summer.

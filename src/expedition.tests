@@ -68,6 +68,8 @@ test "she can't walk into the sea, or outside a summer" {
   expect trip.walk(side) fails :wrong_place
   expect trip.sail_home() fails :wrong_place
   expect trip.clean_boots() fails :wrong_place
+  expect trip.examine() fails :wrong_place
+  expect trip.pull() fails :wrong_place
 }
 
 test "a summer has time for 72 easy steps, and no more" {
@@ -181,4 +183,39 @@ test "she glimpses eight steps around her from the crater rim" {
   unseen =
     grid.spots_where(spot => trip.island.plants[spot] is not none and not trip.glimpses.has(spot))
   expect unseen.map(spot => grid.distance(spot, trip.here())).min() == 9
+}
+
+// On island 3 in 1966, at J9, where wild moss grows. She may be carrying its seeds.
+fn on_wild_moss() -> Expedition {
+  var trip = landed(3, :west)
+  trip.sail_home()
+  _ = trip.land(:west)
+  for _ in 0..6 { _ = trip.walk(:east) }
+  _ = trip.walk(:north)
+  trip
+}
+
+test "examining and pulling leave her boots, her seeds and her luck alone" {
+  var plain = on_wild_moss(), busy = on_wild_moss()
+  expect busy.examine().carrier == :wind and busy.pull() == :moss
+  for direction in [Direction.east, :north, :west, :west, :west, :south] {
+    _ = plain.walk(direction)
+    _ = busy.walk(direction)
+  }
+
+  expect busy.boots == plain.boots and busy.dropped == plain.dropped
+  expect busy.rng.next() == plain.rng.next() and busy.records == plain.records
+}
+
+test "the winter after a pull is that of an island where the plant never stood" {
+  var trip = on_wild_moss()
+  var model = copy trip.island
+  model.wither(trip.here())
+  _ = trip.pull()
+  expect trip.island == model
+
+  seeds = trip.dropped.filter(seed => seed.year == 3)
+  winter.pass(edit model, Weather { island_number: 3, year: 3 }, seeds)
+  trip.sail_home()
+  expect trip.island == model
 }

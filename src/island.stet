@@ -133,6 +133,7 @@ pub fn Island.enrich(edit self, spot: Spot) {
   @soils[spot] = richer
 }
 
+// A storm kills the plant, or she pulls it up.
 pub fn Island.wither(edit self, spot: Spot) {
   claim @arrivals == old @arrivals and @soils == old @soils
   claim @plants == (old @plants).with_item_at(spot, none)

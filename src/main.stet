@@ -12,11 +12,11 @@ import ./island { Island }
 import ./view
 import ./winter
 
-// Only a winter changes an island, so what's proved of a winter covers every change.
+// Only a winter or pulling changes an island, so what's proved of those covers every change.
 claim never uses Island.arrive except [winter.pass]
 claim never uses Island.spread except [winter.pass]
 claim never uses Island.enrich except [winter.pass]
-claim never uses Island.wither except [winter.pass]
+claim never uses Island.wither except [winter.pass, Expedition.pull]
 
 // There's no way to sail or to quit but those that view.window's claims cover.
 claim never uses Expedition.sail_home except [App.sail_home]

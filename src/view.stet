@@ -86,6 +86,11 @@ fn page(edit app: App) {
       (question, warning) = sailing_question(app.trip.minutes_left)
       if is_confirmed(edit app, question, warning) { app.sail_home() }
     }
+    :asking_to_pull => {
+      is_wild = app.trip.notebook.origin_at(app.focus()) == :wild
+      warning = if is_wild { "It's wild." } else { "It may be wild." }
+      if is_confirmed(edit app, "Pull it up?", warning) { app.pull() }
+    }
     :asking_to_quit => if is_confirmed(edit app, "Quit?", "This survey will be lost.") { ui.quit() }
   }
 
@@ -125,6 +130,7 @@ fn playing_keys(edit app: App) {
     if pressed_direction() is some(direction) { app.walk(direction) }
     if ui.is_pressed(:char('c')) { app.clean_boots() }
     if ui.is_pressed(:char('x')) { app.examine() }
+    if ui.is_pressed(:char('p')) { app.pull_or_ask() }
     if ui.is_pressed(:enter) { app.mode = :asking_to_sail }
   }
 

@@ -716,7 +716,89 @@ test "examining can take the summer's last 40 minutes, but not its last 20" {
   player.check_refusal("x", "There isn't time for that.")
 
   player = Player()
-  words = words_on(player.press("l\rck{pacing(66)}x"))
+  words = words_on(player.press("{to_sandwort_cleanly}{pacing(66)}x"))
   expect words.contains("This sandwort is wild.") and words.contains("0h00 left")
   expect words.contains("The light is going. Press Enter for the boat.")
+}
+
+test "a plant that she knows as hers is pulled at once" {
+  var player = Player()
+  var screen = player.press("{to_her_plantain}xp")
+  expect screen.contains("You pull up the plantain.") and not screen.contains("Pull it up?")
+  expect entry_on(screen).starts_with("F10, ash, 1966: soil 1, salt 1, bare.")
+  expect screen.contains("23h00 left") and screen.contains("3 slides")
+
+  player = Player()
+  screen = player.press("{to_her_moss}xp")
+  expect screen.contains("You pull up the moss.") and screen.contains("20h00 left")
+}
+
+test "she's asked before pulling an unknown plant, and isn't told whose it was" {
+  var player = Player()
+  _ = player.press(to_her_moss)
+  expect player.press("p").contains("It may be wild.")
+  screen = player.press("y")
+  expect screen.lines()[grid.height + 3].trim() == "You pull up the moss."
+  expect not screen.contains("yours") and not screen.contains("wild")
+}
+
+const to_sandwort_cleanly = "l\rck"
+
+test "only a yes pulls an unknown plant, and its spot is then bare with no question mark" {
+  var player = Player()
+  before = player.press(to_sandwort_cleanly)
+  expect before.contains("22h40 left")
+  var screen = player.press("p\r")
+  expect screen.contains("Pull it up?") and screen.contains("It may be wild.")
+  expect player.press(each("n", escape)) == before
+
+  screen = player.press("py")
+  expect screen.contains("22h20 left") and screen.contains("1 record, 1 species")
+  player.check_refusal("p", "There's no plant here.")
+  expect cell_at(player.press("j"), spot_named("V9")) == ",1"
+}
+
+test "a seed off her boots can take a pulled plant's place, and its colony is unknown" {
+  var player = Player()
+  var screen = player.press("{to_wild_moss}xhlp")
+  expect screen.contains("Pull it up?") and screen.contains("It's wild.")
+
+  screen = player.press("y\ry\rcllllllk")
+  expect entry_on(screen).starts_with("J9") and entry_on(screen).ends_with("moss, wild.")
+  screen = player.press("l")
+  expect entry_on(screen).starts_with("K9") and entry_on(screen).ends_with("moss.")
+  expect screen.contains("You kneel and record moss.") and screen.contains("3 records")
+  expect player.press("x")
+    .contains("This moss is yours. Its colony came on your boots in 1965, from K9 to K9.")
+}
+
+test "the question about pulling waits out a small window, and gives way to q" {
+  var player = Player()
+  expect player.press("{to_sandwort}{pacing(70)}x").contains("3 slides")
+  _ = player.press("p")
+  _ = player.resize((70, 20))
+  expect player.press(each("y", "n", escape)).contains("Enlarge")
+  var screen = player.resize((80, 24))
+  expect screen.contains("Pull it up?") and entry_on(screen).ends_with("sandwort.")
+
+  screen = player.press("q")
+  expect screen.contains("Quit?") and not screen.contains("Pull it up?")
+  screen = player.press("npy")
+  expect entry_on(screen).starts_with("V9, ash, 1965: soil 1, salt 2, bare.")
+  expect screen.contains("0h00 left") and screen.contains("Island 3, 1965")
+  expect screen.contains("The light is going.")
+}
+
+test "with no time left, p is refused without a question" {
+  var player = Player()
+  expect player.press("{to_sandwort_cleanly}{pacing(68)}").contains("0h00 left")
+  player.check_refusal("p", "There isn't time for that.")
+}
+
+test "x and p do nothing on the boat, in the help, in the notebook or on the final map" {
+  var player = Player()
+  screen = player.press(
+    each("", "{to_sandwort}\ry", "{to_sandwort}?", "{to_sandwort}n", "\r\ry".repeat(8))
+  )
+  expect player.press(each("x", "p", "py")) == screen
 }
