@@ -359,7 +359,7 @@ pub fn Expedition.verdict(self) -> Verdict? {
 
   if @place is not :retired { return none }
   untouched = winter.untouched(@island_number, final_map_year)
-  Verdict.new(@island, untouched, @records, @dropped.size)
+  Verdict.new(@island, untouched, @records, @dropped.size, @pulled)
 }
 
 fn Expedition.visit(edit self, spot: Spot) -> Finding {

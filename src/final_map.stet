@@ -30,7 +30,7 @@ pub fn show(trip: Expedition, edit final: Reveal) {
 }
 
 fn score_sheet(outcome: Verdict) {
-  ui.label(reputation(outcome.score(), outcome.her_plants()), style: heading)
+  ui.label(reputation(outcome.score(), outcome.her_plants(), outcome.wild_pulls()), style: heading)
   score_line("{outcome.wild_records()} wild records", "{outcome.wild_records()}")
   score_line(
     "{outcome.wild_species()} wild species",
@@ -41,21 +41,25 @@ fn score_sheet(outcome: Verdict) {
     "{outcome.her_plants().with_noun("plant", "plants")} of yours",
     "{-outcome.her_plants() * verdict.penalty_per_plant}",
   )
+  score_line(
+    "{outcome.wild_pulls().with_noun("wild plant", "wild plants")} pulled",
+    "{-outcome.wild_pulls() * verdict.penalty_per_wild_pull}",
+  )
   score_line("Score", "{outcome.score()}", heading)
   ui.label("")
 }
 
 fn score_line(title: Str, points: Str, style: Style = Style {}) {
-  ui.label("{title.pad_end(20)}{points.pad_start(5)}", style: style)
+  ui.label("{title} ".pad_end(25 - points.size) + points, style: style)
 }
 
-table reputation(score: Int, her_plants: Int) -> Str {
-  140.. | 0    => "A ghost with a notebook"
-  140.. | _    => "The standard reference"
-  _     | 20.. => "An accidental gardener"
-  100.. | _    => "A sound survey"
-  50..  | _    => "A patchy survey"
-  _     | _    => "A pleasant holiday"
+table reputation(score: Int, her_plants: Int, wild_pulls: Int) -> Str {
+  140.. | 0    | 0 => "A ghost with a notebook"
+  140.. | _    | _ => "The standard reference"
+  _     | 20.. | _ => "An accidental gardener"
+  100.. | _    | _ => "A sound survey"
+  50..  | _    | _ => "A patchy survey"
+  _     | _    | _ => "A pleasant holiday"
 }
 
 fn colony_list(edit final: Reveal) {
@@ -115,23 +119,35 @@ fn census(outcome: Verdict) -> Text {
 }
 
 fn story(final: Reveal) -> Text {
-  dropped = final.verdict.seeds_dropped
+  outcome = final.verdict
+  seeds = outcome.seeds_dropped.with_noun("seed", "seeds")
   if final.blames.get(final.selected) is some(blame) {
-    "{colony_story(blame)} In all, you dropped {dropped.with_noun("seed", "seeds")}."
-  } else if dropped == 0 {
-    "Not one seed fell from your boots. The island is just as it would have been."
+    return "{colony_story(blame, outcome.pulled_from(blame.colony))} In all, you dropped {seeds}."
+  }
+
+  sowing: Text = if outcome.seeds_dropped == 0 {
+    "Not one seed fell from your boots."
   } else {
-    "You dropped {dropped.with_noun("seed", "seeds")}, and none took root. The island is just as it would have been."
+    "You dropped {seeds}, and none took root."
+  }
+
+  if outcome.wild_pulls() == 0 {
+    "{sowing} The island is just as it would have been."
+  } else {
+    "{sowing} But you pulled {outcome.wild_pulls().with_noun("wild plant", "wild plants")}."
   }
 }
 
-fn colony_story(blame: Blame) -> Text {
+fn colony_story(blame: Blame, pulled: Size) -> Text {
   seed = blame.founder
-  fate = if blame.plants == 0 {
-    "It took root, but its line has died out."
-  } else {
+  weeding = if pulled == 0 { "" } else { "You pulled {pulled.with_noun("plant", "plants")}. " }
+  fate = if blame.plants > 0 {
     "Its colony now has {blame.plants.with_noun("plant", "plants")}."
+  } else if pulled > 0 {
+    "Its line has died out."
+  } else {
+    "It took root, but its line has died out."
   }
 
-  "In {calendar(seed.year)} you carried a seed of {seed.species.title} from {seed.source_name()} to {grid.label(seed.spot)}. {fate}"
+  "In {calendar(seed.year)} you carried a seed of {seed.species.title} from {seed.source_name()} to {grid.label(seed.spot)}. {weeding}{fate}"
 }

@@ -5,6 +5,7 @@ import ./species { Species }
 
 pub const points_per_species = 5
 pub const penalty_per_plant = 2
+pub const penalty_per_wild_pull = 3
 
 // A plant that she wrote down as new. Only at the end does she learn whether it was her own doing.
 pub data Record { species: Species, is_her_doing: Bool }
@@ -12,13 +13,15 @@ pub data Record { species: Species, is_her_doing: Bool }
 // A colony that she founded. It may have died out since, and then it has no plants.
 pub data Blame { colony: Colony, founder: Seed, plants: Size }
 
-// `untouched` is the island as it would be if she had never come.
+// `untouched` is the island as it would be if she had never come. `pulled` has the colony of each
+// plant that she pulled up.
 pub type Verdict {
   pub readonly island: Island,
   pub readonly untouched: Island,
   pub readonly blames: List<Blame>,
   pub readonly records: List<Record>,
   pub readonly seeds_dropped: Size,
+  pub readonly pulled: List<Colony>,
 }
   claim is_exact_blame(@blames, @island)
   claim @blames.sum(blame => blame.plants) == count_hers(@island, @island.arrivals.size)
@@ -49,12 +52,13 @@ pub fn Verdict.new(
   take untouched: Island,
   take records: List<Record>,
   seeds_dropped: Size,
+  take pulled: List<Colony>,
 ) -> Verdict {
   claim result.island == island and result.untouched == untouched
   claim result.records == records and result.seeds_dropped == seeds_dropped
 
   blames = blames_on(island)
-  Verdict { island, untouched, blames, records, seeds_dropped }
+  Verdict { island, untouched, blames, records, seeds_dropped, pulled }
 }
 
 // Her colonies, the oldest first.
@@ -88,11 +92,20 @@ pub fn Verdict.wild_species(self) -> Size {
   Species.all.count(species => @records.has(Record { species, is_her_doing: false }))
 }
 
+pub fn Verdict.pulled_from(self, colony: Colony) -> Size { @pulled.count(each => each == colony) }
+
+pub fn Verdict.wild_pulls(self) -> Size {
+  @pulled.count(colony => @island.arrivals[colony].carrier != :boots)
+}
+
 // Whether something else would grow here, or nothing, if she had never come.
 pub fn Verdict.is_changed(self, spot: Spot) -> Bool {
   @island.species_at(spot) != @untouched.species_at(spot)
 }
 
 pub fn Verdict.score(self) -> Int {
-  @wild_records() + points_per_species * @wild_species() - penalty_per_plant * @her_plants()
+  @wild_records()
+    + points_per_species * @wild_species()
+    - penalty_per_plant * @her_plants()
+    - penalty_per_wild_pull * @wild_pulls()
 }

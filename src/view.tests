@@ -802,3 +802,44 @@ test "x and p do nothing on the boat, in the help, in the notebook or on the fin
   )
   expect player.press(each("x", "p", "py")) == screen
 }
+
+// Sails, and then lands in the west and sails at once in each summer that's left.
+fn Player.retire(edit self) -> Text {
+  _ = @press("\ry")
+  while @app.final is none { _ = @press("h\r\ry") }
+  @press("")
+}
+
+test "a colony that she pulled all of is listed, and costs nothing" {
+  var player = Player()
+  _ = player.press("{to_her_plantain}xp")
+  var words = words_on(player.retire())
+  expect words.contains("You caused 1 colony") and words.contains(" plantain 1965 gone ")
+  expect words.contains("to F10. You pulled 1 plant. Its line has died out.")
+  expect words.contains(" 1 struck out 0 ") and words.contains(" 0 wild plants pulled 0 ")
+  expect words.contains(" Score 7 ")
+
+  player = Player()
+  _ = player.press(to_her_plantain)
+  words = words_on(player.retire())
+  expect words.contains(" plantain 1965 14 ") and words.contains(" Score -21 ")
+  expect not words.contains("You pulled")
+}
+
+test "a wild plant that she pulled costs 3 points, and the island isn't as it would have been" {
+  var player = Player()
+  _ = player.press("{to_sandwort_cleanly}p\rnpypj")
+  words = words_on(player.retire())
+  expect words.contains("You caused no colonies.") and words.contains(" 1 wild plant pulled -3 ")
+  expect words.contains(" Score 10 ") and words.contains("But you pulled 1 wild plant.")
+  expect not words.contains("as it would have been")
+
+  screen = player.press("l")
+  marked = grid.spots_where(spot => cell_at(screen, spot).ends_with("!"))
+  expect marked.map(spot => grid.label(spot)) == ["U8", "T9", "U9"]
+  expect not words_on(screen + player.press("l")).contains("as it would have been")
+
+  player = Player()
+  _ = player.press("{to_sandwort_cleanly}j")
+  expect words_on(player.retire()).contains(" Score 13 ")
+}
