@@ -6,26 +6,26 @@ import ./field_notes { heading }
 import ./verdict
 
 pub fn show() {
-  ui.column(height: :fill, gap: 1, padding: (2, 1), () => {
+  ui.column(height: :fill, gap: 1, padding: (1, 0), () => {
     topic(
       "Survey.",
-      "You have {expedition.days_per_summer} days each summer. Stand on a plant to record it. A ? is something green, which you can see from farthest on the crater rim.",
+      "You have {expedition.days_per_summer} days each summer. Stand on a plant to record it. A ? is something green, which you can see from farthest on the crater rim. The map shows what you last saw: a capital for a plant from this summer, a small letter for an older one, a ! for one noted as yours, and a digit for the soil of bare ground. Reading your notebook takes no time.",
     )
     topic(
       "Your boots.",
-      "Seeds cling when you tread on a plant, and drop over the next several steps. You bring plantain from the harbor each year, too. Cleaning takes an hour, and gets them all.",
+      "Seeds cling when you tread on a plant, and drop farther along. You bring plantain each year, too. Cleaning takes an hour, and gets them all.",
     )
     topic(
       "The ground.",
       "A seed takes root only on bare ground whose soil and salt suit it. Lava starts with soil 0, and sand and ash with 1. Plants and gulls enrich it. Salt is 3 at the shore, and 2, 1, 1 and 0 as you walk inland. So clean before you cross ground that suits what you may be carrying.",
     )
     topic(
-      "Your notebook.",
-      "The map shows what you last saw: a capital for a plant from this summer, a small letter for an older sighting, and a digit for the soil of bare ground. Reading it takes no time.",
+      "The plant underfoot.",
+      "x examines it, for {expedition.minutes_to_examine} minutes and one of the summer's {expedition.slides_per_summer} slides, and tells whether it's yours or wild. You then know any plant of its colony when you stand on it. Plantain is always yours. p pulls it up in {expedition.minutes_to_pull} minutes, and asks first unless you know that it's yours.",
     )
     topic(
       "The final map.",
-      "You get 1 point for each wild plant that you recorded, and {verdict.points_per_species} for each wild species. You lose {verdict.penalty_per_plant} for each living plant that descends from a seed off your boots, and your records of such plants are struck out.",
+      "You get 1 point for each wild plant recorded, and {verdict.points_per_species} for each wild species. You lose {verdict.penalty_per_wild_pull} for each wild plant pulled, and {verdict.penalty_per_plant} for each living plant that descends from your seeds. Records of your plants are struck out.",
     )
   })
 }

@@ -126,7 +126,7 @@ fn playing_keys(edit app: App) {
     if pressed_direction() is some(side) { app.side = side }
     if ui.is_pressed(:enter) { app.land() }
   } else {
-    key_line("arrows walk   c clean boots   n notebook   Enter sail home   ? help")
+    key_line("arrows walk  x examine  p pull  c clean  n notebook  Enter sail  ? help", gap: "  ")
     if pressed_direction() is some(direction) { app.walk(direction) }
     if ui.is_pressed(:char('c')) { app.clean_boots() }
     if ui.is_pressed(:char('x')) { app.examine() }
@@ -184,8 +184,8 @@ fn pressed_direction() -> Direction? {
   none
 }
 
-fn key_line(keys: Str) {
-  ui.label(" {keys}   q quit", style: Style { background: :numbered(237) })
+fn key_line(keys: Str, gap: Str = "   ") {
+  ui.label(" {keys}{gap}q quit", style: Style { background: :numbered(237) })
 }
 
 table sailing_question(minutes_left: Minutes) -> (Str, Str) {

@@ -843,3 +843,16 @@ test "a wild plant that she pulled costs 3 points, and the island isn't as it wo
   _ = player.press("{to_sandwort_cleanly}j")
   expect words_on(player.retire()).contains(" Score 13 ")
 }
+
+test "the key line and the help cover examining and pulling" {
+  var player = Player()
+  expect not player.press("").contains("x examine")
+  expect player.press("\r").lines()[23]
+    == " arrows walk  x examine  p pull  c clean  n notebook  Enter sail  ? help  q quit"
+
+  words = words_on(player.press("?"))
+  expect words.contains("x examines it, for 40 minutes and one of the summer's 3 slides")
+  expect words.contains("p pulls it up in 20 minutes")
+    and words.contains("! for one noted as yours")
+  expect words.contains("You lose 3 for each wild plant pulled")
+}
