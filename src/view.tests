@@ -3,6 +3,7 @@ import colors { ColorSupport }
 import random
 import ./grid { Spot }
 import ./helpers { invisible }
+import ./island { Colony, Island }
 import ./species { Carrier }
 import ./winter
 
@@ -199,7 +200,7 @@ test "the help fits on the screen, and Enter closes it without landing" {
 
 test "under any keys, nothing is cut off, and the notebook changes only under her feet" {
   var player = Player(each(0..4)), rng = random.new(player.app.trip.island_number)
-  keys = ["h", "j", "k", "l", "hh", "jj", "kk", "ll", "h", "j", "k", "l", "c", "n", "?", "\r", "y"]
+  keys = "h j k l hh jj kk ll h j k l c x p n ? \r y".split(' ').list()
   var keys_after_the_end = 0
   while keys_after_the_end < 30 {
     if player.app.final is not none { keys_after_the_end += 1 }
@@ -477,8 +478,8 @@ test "all that's written on any screen of a game can be seen, in few colors or m
   var player = Player(each(0..3))
   palette: ColorSupport = each(:ansi16, :ansi256)
 
-  // The boat, the help, a walk, the notebook's cursor, cleaning, and both questions.
-  summer = ["", "?", "?\r", long_walk[..20], "n", "nc", "q", "n\r", "y"]
+  // The boat, the help, a walk, the notebook's cursor, cleaning, examining and each question.
+  summer = ["", "?", "?\r", long_walk[..20], "n", "nc", "x", "p", "y", "q", "n\r", "y"]
   for _ in 0..8 {
     for keys in summer {
       expect invisible(player.frame_after(keys).runs().join([]), palette) == []
@@ -513,6 +514,8 @@ table Press | keys: Str {
   help      | "?"
   east      | "l"
   clean     | "c"
+  examine   | "x"
+  pull      | "p"
 }
 
 table Window | size: (Int, Int) | is_playable: Bool {
@@ -524,7 +527,7 @@ table Window | size: (Int, Int) | is_playable: Bool {
 }
 
 // What's in front of the game. A `page` is the help or the notebook, which `closed_by` also closes.
-type Front = nothing | page(closed_by: Press) | sailing | quitting
+type Front = nothing | page(closed_by: Press) | sailing | pulling | quitting
 
 // A model of the questions, from the rules in NOTES.md alone. After summer 8 comes the final map.
 data Questions {
@@ -534,7 +537,8 @@ data Questions {
   has_quit: Bool = false,
 }
 
-fn Questions.press(edit self, key: Press, window: Window) {
+// She `is_doubtful` on a plant that she has time to pull, and doesn't know as hers.
+fn Questions.press(edit self, key: Press, window: Window, is_doubtful: Bool) {
   if @summer > 8 {
     @has_quit = key is :quit
     return
@@ -546,9 +550,10 @@ fn Questions.press(edit self, key: Press, window: Window) {
     (:quitting, :no | :back) => @front = :nothing
     _ if not window.is_playable => {}
     (:sailing, :yes) => (@summer, @is_ashore, @front) = (@summer + 1, false, :nothing)
-    (:sailing, :no | :back) => @front = :nothing
+    (:sailing, :no | :back) | (:pulling, :yes | :no | :back) => @front = :nothing
     (:page(closed_by), _) if key == closed_by or key is :enter | :back => @front = :nothing
     (:nothing, :enter) => if @is_ashore { @front = :sailing } else { @is_ashore = true }
+    (:nothing, :pull) if is_doubtful => @front = :pulling
     (:nothing, :no | :help) => @front = :page(key)
     else => {}
   }
@@ -560,7 +565,11 @@ fn Player.check_key(edit self, edit model: Questions, key: Press, window: Window
   was = model
   @session.resize(window.size)
   screen = @press(key.keys)
-  model.press(key, window)
+  is_doubtful = before.place is :ashore(here)
+    and before.notebook.plant_at(here) is not none
+    and before.notebook.origin_at(here) != :yours
+    and before.minutes_left >= 20
+  model.press(key, window, is_doubtful)
 
   trip = @app.trip
   expect @session.has_quit() == model.has_quit
@@ -569,20 +578,31 @@ fn Player.check_key(edit self, edit model: Questions, key: Press, window: Window
   if model.has_quit { return }
 
   expect screen.contains("Sail home") == (model.front is :sailing and window.is_playable)
+  expect screen.contains("Pull it up?") == (model.front is :pulling and window.is_playable)
   expect window is :tiny or screen.contains("Quit?") == (model.front is :quitting)
 
-  is_play = window.is_playable and was.front is :nothing and key is :east | :clean
+  is_pull = (was.front, key) is (:pulling, :yes) and window.is_playable
+  if is_pull { expect trip.notebook.plant_at(@app.focus()) is none }
+
+  is_act = key is :east | :clean | :examine or (key is :pull and not is_doubtful)
+  is_play = is_pull or (window.is_playable and was.front is :nothing and is_act)
   if not is_play and model.summer == was.summer and model.is_ashore == was.is_ashore {
-    expect trip.notebook == before.notebook and trip.boots == before.boots
-    expect trip.place == before.place and trip.minutes_left == before.minutes_left
+    expect looks_the_same(trip, before)
   }
 }
 
 test "under any keys and resizing, the questions follow their rules" (seed: u32) {
   var rng = random.new(seed)
-  for (summer, steps) in [(1, 0), (1, 70), (8, 0), (8, 70)] {
-    var player = Player(), model = Questions { summer }
-    _ = player.press("{"\r\ry".repeat(summer - 1)}\r{pacing(steps)}")
+  starts: List<(Int, Text, Front)> = [
+    (1, "\r", :nothing),
+    (1, "\r{pacing(70)}", :nothing),
+    (8, "\r", :nothing),
+    (8, "\r{pacing(70)}", :nothing),
+    (1, "{to_sandwort}p", :pulling),
+  ]
+  for (summer, keys, front) in starts {
+    var player = Player(), model = Questions { summer, front }
+    _ = player.press("{"\r\ry".repeat(summer - 1)}{keys}")
     for _ in 0..40 {
       key = rng.choice(Press.all) else panic("there are keys")
       window = rng.choice(Window.all) else panic("there are windows")
@@ -855,4 +875,120 @@ test "the key line and the help cover examining and pulling" {
   expect words.contains("p pulls it up in 20 minutes")
     and words.contains("! for one noted as yours")
   expect words.contains("You lose 3 for each wild plant pulled")
+}
+
+// A model of examining and pulling, from the rules in NOTES.md alone, with an island of its own.
+// `notes` has the word that each spot's entry should end in, if it has one.
+data Botanist {
+  island: Island,
+  slides: Int = 3,
+  examined: Set<Colony> = Set(),
+  notes: Map<Spot, Text> = Map(),
+  pulled: List<Colony> = [],
+}
+
+fn Botanist.owner(self, colony: Colony) -> Text {
+  if @island.arrivals[colony].carrier == :boots { "yours" } else { "wild" }
+}
+
+fn Botanist.knowledge(self, spot: Spot) -> Text {
+  colony = @island.plants[spot] else return ""
+  if @island.arrivals[colony].species == :plantain { return "yours" }
+  if @examined.has(colony) { @owner(colony) } else { "" }
+}
+
+// Presses x, or p and then y, and compares what happens with the model.
+fn Player.check_act(edit self, edit model: Botanist, key: Str) {
+  (here, minutes) = (@app.focus(), @app.trip.minutes_left)
+  known = model.knowledge(here)
+  colony = model.island.plants[here] else return @check_refusal(key, "no plant")
+  if key == "x" {
+    if known != "" { return @check_refusal(key, "already know") }
+    if model.slides == 0 { return @check_refusal(key, "no slides") }
+    if minutes < 40 { return @check_refusal(key, "isn't time") }
+
+    founder = model.island.arrivals[colony]
+    words = words_on(@press(key))
+    expect words.contains(" is {model.owner(colony)}. ") and words.contains(founder.carrier.name)
+    expect words.contains(" in {1963 + founder.year}")
+    expect words.contains(" to {grid.label(founder.spot)}.")
+    if founder.source is some(source) { expect words.contains("from {grid.label(source)} to") }
+    expect @app.trip.minutes_left == minutes - 40
+    model.slides -= 1
+    model.examined.add(colony)
+  } else {
+    if minutes < 20 { return @check_refusal(key, "isn't time") }
+
+    screen = @press(key)
+    expect screen.contains("It may be wild.") == (known == "")
+    expect screen.contains("It's wild.") == (known == "wild")
+    expect entry_on(@press("y")).contains(", bare.") and @app.trip.minutes_left == minutes - 20
+    model.island.wither(here)
+    model.pulled.push(colony)
+  }
+}
+
+// Notes the spot that she stands on, and compares every spot's entry and mark with the model.
+fn Player.check_notes(edit self, edit model: Botanist) {
+  screen = @press("")
+  here = @app.focus()
+  expect @app.trip.notebook.plant_at(here) == model.island.species_at(here)
+  expect screen.contains("  {model.slides} slide")
+  model.notes[here] = model.knowledge(here)
+  for spot, note in model.notes {
+    line = field_notes.entry_line(@app.trip, spot)
+    expect line.ends_with("yours.") == (note == "yours")
+    expect line.ends_with("wild.") == (note == "wild")
+    expect cell_at(screen, spot).ends_with("!") == (note == "yours" and spot != here)
+  }
+}
+
+test "what she's told, what she pulls and what it costs are as a model has them" {
+  island_number = each(0..6)
+  var rng = random.new(island_number)
+  acts = ["", "", "x", "p", "xp"]
+  steps = "{long_walk}{pacing(10)}".char_list()
+  summers = List.filled_by(8, _ => steps.map(step => "{step}{acts[rng.below(acts.size)]}").join(""))
+
+  // The model can't see her seeds fall, so it takes those that took root from a first game.
+  var first = Player(island_number)
+  for keys in summers { _ = first.press("\r{keys.replace("p", "py")}\ry") }
+  arrivals = copy (first.app.final else panic("the game is over")).verdict.island.arrivals
+
+  var player = Player(island_number)
+  var model = Botanist { island: winter.untouched(island_number, 2) }
+  for year in 2..12 {
+    if summers.get(year - 2) is some(keys) {
+      model.slides = 3
+      for key in "\r{keys}".chars {
+        if key is 'x' | 'p' {
+          player.check_act(edit model, "{key}")
+        } else {
+          _ = player.press("{key}")
+        }
+
+        player.check_notes(edit model)
+      }
+
+      _ = player.press("\ry")
+    }
+
+    seeds = arrivals.filter(seed => seed.carrier == :boots and seed.year == year)
+    winter.pass(edit model.island, winter.Weather { island_number, year }, seeds)
+  }
+
+  final = copy (player.app.final else panic("the game is over"))
+  outcome = final.verdict
+  wild = model.pulled.count(colony => model.owner(colony) == "wild")
+  expect outcome.island == model.island and 1 < wild < model.pulled.size
+  score = outcome.wild_records() + 5 * outcome.wild_species() - 2 * outcome.her_plants() - 3 * wild
+  var words = words_on(player.press(""))
+  expect words.contains(" {wild} wild plants pulled {-3 * wild} ")
+    and words.contains(" Score {score} ")
+  for blame in final.blames {
+    pulled = model.pulled.count(colony => colony == blame.colony)
+    expect words.contains("You pulled") == (pulled > 0)
+    expect pulled == 0 or words.contains("You pulled {pulled} plant")
+    words = words_on(player.press("j"))
+  }
 }
