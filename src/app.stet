@@ -106,6 +106,9 @@ pub fn App.examine(edit self) {
 
 // She's asked first, unless she knows the plant as hers.
 pub fn App.pull_or_ask(edit self) {
+  // Asking costs nothing.
+  claim if App.pull never called { identical(@trip, old @trip) }
+
   here = @trip.spot_to_pull() catch refusal { return @refuse(refusal) }
   if @trip.notebook.origin_at(here) == :yours { @pull() } else { @mode = :asking_to_pull }
 }

@@ -117,13 +117,31 @@ pub type Expedition {
           }
   }
 
-  // Until a seed of hers takes root, the island is just as it would have been without her.
-  claim if not @island.has_her_colony() { winter.is_untouched(@island, @island_number, @year) }
+  // Until a seed of hers takes root or she pulls a plant, the island is just as it would have been
+  // without her.
+  claim if not @island.has_her_colony() and @pulled.is_empty() {
+    winter.is_untouched(@island, @island_number, @year)
+  }
 
-  // It's the same island throughout, and it only changes between summers.
+  // It's the same island throughout, and it only changes between summers or when she pulls a plant.
   claim every method { @island_number == old @island_number }
   claim every method { @island.has_grown_from(old @island) }
-  claim every method except [sail_home] { @year == old @year and @island == old @island }
+  claim every method except [sail_home] { @year == old @year }
+  claim every method except [sail_home, pull] { @island == old @island }
+  claim every method except [pull] { @pulled == old @pulled }
+  claim every colony in @pulled { colony < @island.arrivals.size }
+
+  // She only comes to know a colony by examining it, and she never forgets one.
+  claim every method except [examine] { @examined == old @examined }
+  claim every method except [examine, sail_home] { @slides_left == old @slides_left }
+
+  // She always knows plantain as hers.
+  claim every seed in @island.arrivals {
+    if seed.species == :plantain { seed.carrier == :boots }
+  }
+  claim if @place is :ashore(spot) and @island.species_at(spot) == :plantain {
+    @notebook.origin_at(spot) == :yours
+  }
 
   // Only the entry for the spot that she stands on can change, and it then says what's there.
   claim every method {
@@ -161,6 +179,7 @@ pub fn Expedition.new(island_number: Int) -> Expedition {
   claim result.island_number == island_number and result.year == first_year
   claim result.place is :on_boat and result.minutes_left == minutes_per_summer
   claim result.dropped.is_empty() and result.records.is_empty()
+  claim result.slides_left == 3 and result.examined.is_empty() and result.pulled.is_empty()
   claim every entry in result.notebook.entries { entry is none }
 
   var rng = random.stream(island_number, -1)  // The weather's streams start at 0.
@@ -252,6 +271,27 @@ pub fn Expedition.clean_boots(edit self) -> Size {
 
 // Returns the arrival that the plant underfoot descends from. From now on she knows its colony.
 pub fn Expedition.examine(edit self) -> Seed {
+  claim if old @place is :ashore(here)
+      and (old @island).plants[here] is some(colony)
+      and (old @island).arrivals[colony].species != :plantain
+      and not (old @examined).has(colony)
+      and old @slides_left > 0
+      and old @minutes_left >= 40 {
+    succeeds and result == @island.arrivals[colony] and @examined == old @examined + [colony]
+  } else {
+    fails
+  }
+
+  // It costs 40 minutes and a slide, and leaves her boots and her luck alone.
+  claim if fails {
+    identical(self, old self)
+  } else {
+    @minutes_left == old @minutes_left - 40 and @slides_left == old @slides_left - 1
+  }
+
+  claim @place == old @place and @boots == old @boots and @dropped == old @dropped
+  claim identical(@rng, old @rng)
+
   :ashore(here) = @place else fail Refusal.wrong_place
   colony = @island.plants[here] else fail Refusal.no_plant
   if @notebook.origin_at(here) is not none { fail Refusal.already_known }
@@ -275,6 +315,23 @@ pub fn Expedition.spot_to_pull(self) -> Spot {
 
 // Returns the plant's species, and nothing that would tell her whose it was.
 pub fn Expedition.pull(edit self) -> Species {
+  // Just the plant underfoot goes.
+  claim if old @place is :ashore(here)
+      and (old @island).plants[here] is some(colony)
+      and old @minutes_left >= 20 {
+    succeeds
+      and @island.plants == (old @island).plants.with_item_at(here, none)
+      and @pulled == old @pulled + [colony]
+      and not @glimpses.has(here)
+  } else {
+    fails
+  }
+
+  claim if fails { identical(self, old self) } else { @minutes_left == old @minutes_left - 20 }
+  claim @island.arrivals == (old @island).arrivals and @island.soils == (old @island).soils
+  claim @place == old @place and @boots == old @boots and @dropped == old @dropped
+  claim identical(@rng, old @rng) and @records == old @records
+
   here = @spot_to_pull()
   colony = @island.plants[here] else panic("there's a plant to pull")
 
@@ -297,6 +354,7 @@ pub fn Expedition.sail_home(edit self) {
     @place is :on_boat
       and @year == old @year + 1
       and @minutes_left == minutes_per_summer
+      and @slides_left == 3
       and @boots.suspects == [:plantain]
   }
 
@@ -322,7 +380,9 @@ pub fn Expedition.sail_home(edit self) {
       winter.has_sown(@island, old @island, summer)
     }
 
-    invariant if not @island.has_her_colony() { winter.is_untouched(@island, @island_number, year) }
+    invariant if not @island.has_her_colony() and @pulled.is_empty() {
+      winter.is_untouched(@island, @island_number, year)
+    }
 
     weather = Weather { island_number: @island_number, year }
     seeds = @dropped.filter(seed => seed.year == year)
@@ -346,6 +406,7 @@ pub fn Expedition.verdict(self) -> Verdict? {
       and outcome.untouched == winter.untouched(@island_number, @year)
       and outcome.records == @records
       and outcome.seeds_dropped == @dropped.size
+      and outcome.pulled == @pulled
   }
 
   // She's never blamed for a seed that she didn't drop, or cleared when she changed the island.
@@ -353,8 +414,19 @@ pub fn Expedition.verdict(self) -> Verdict? {
     every blame in outcome.blames { @dropped.has(blame.founder) }
   }
 
-  claim if result is some(outcome) {
+  claim if result is some(outcome) and outcome.pulled.is_empty() {
     outcome.blames.is_empty() == (outcome.island == outcome.untouched)
+  }
+
+  // So with no colony of hers and no wild plant pulled, the screen can say that nothing changed.
+  claim if result is some(outcome)
+      and outcome.blames.is_empty()
+      and outcome.wild_pulls() returns count {
+    count > 0 or outcome.island == outcome.untouched
+  }
+
+  claim if result is some(outcome) and outcome.island == outcome.untouched {
+    outcome.blames.is_empty()
   }
 
   if @place is not :retired { return none }

@@ -18,9 +18,11 @@ claim never uses Island.spread except [winter.pass]
 claim never uses Island.enrich except [winter.pass]
 claim never uses Island.wither except [winter.pass, Expedition.pull]
 
-// There's no way to sail or to quit but those that view.window's claims cover.
+// There's no way to sail, pull or quit but those that view.window's claims cover.
 claim never uses Expedition.sail_home except [App.sail_home]
 claim never uses App.sail_home except [view.window]
+claim never uses Expedition.pull except [App.pull]
+claim never uses App.pull except [view.window]
 claim never uses ui.quit except [view.window]
 
 // Survey a newborn island, and try not to change what grows there.

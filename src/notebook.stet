@@ -18,6 +18,16 @@ pub fn look(island: Island, spot: Spot, year: Int, examined: [Colony]) -> Entry 
     none => result.plant is none
   }
 
+  // She knows whose a plant is just if it's plantain or she has examined its colony.
+  claim (result.origin is not none)
+    == (island.plants[spot] is some(colony)
+      and (island.arrivals[colony].species == :plantain or examined.has(colony)))
+
+  // She's never told that a wild plant is hers, or that one of hers is wild.
+  claim if result.origin is some(origin) and island.plants[spot] is some(colony) {
+    (origin == :yours) == (island.arrivals[colony].carrier == :boots)
+  }
+
   Entry {
     year,
     soil: island.soils[spot],

@@ -56,6 +56,7 @@ pub fn Verdict.new(
 ) -> Verdict {
   claim result.island == island and result.untouched == untouched
   claim result.records == records and result.seeds_dropped == seeds_dropped
+  claim result.pulled == pulled
 
   blames = blames_on(island)
   Verdict { island, untouched, blames, records, seeds_dropped, pulled }
@@ -95,6 +96,9 @@ pub fn Verdict.wild_species(self) -> Size {
 pub fn Verdict.pulled_from(self, colony: Colony) -> Size { @pulled.count(each => each == colony) }
 
 pub fn Verdict.wild_pulls(self) -> Size {
+  // If she caused no colony, every plant that she pulled was wild.
+  claim if not @island.has_her_colony() { result == @pulled.size }
+
   @pulled.count(colony => @island.arrivals[colony].carrier != :boots)
 }
 

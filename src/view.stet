@@ -41,14 +41,31 @@ fn window(edit app: App, columns: Size, rows: Size) {
       or (old app.mode is :asking_to_quit and ui.is_pressed(key: :char('y')) returned true)
   }
 
+  // A plant is pulled only at a yes to that question, or at a p if she knows it as hers.
+  claim before App.pull(puller) {
+    is_hers = puller.trip.place is :ashore(here) and puller.trip.notebook.origin_at(here) == :yours
+    columns >= 80
+      and rows >= 24
+      and if old app.mode is :asking_to_pull {
+        ui.is_pressed(key: :char('y')) returned true
+      } else {
+        is_hers and ui.is_pressed(key: :char('p')) returned true
+      }
+  }
+
   // The keys that ask and withdraw a question never change the expedition.
   spec is_ashore = (old app).trip.place is :ashore(_)
   claim identical(app.trip, old app.trip) or any ui.is_pressed(key: pressed) returned true {
     not (pressed is :char('q') | :char('n') | :escape or (pressed is :enter and is_ashore))
   }
 
-  // While a question is up, nothing but sailing changes the expedition.
+  // While a question is up, nothing but the sailing or pulling that it asks about changes the
+  // expedition.
   claim if old app.mode is :asking_to_sail | :asking_to_quit and App.sail_home never called {
+    identical(app.trip, old app.trip)
+  }
+
+  claim if old app.mode is :asking_to_pull and App.pull never called {
     identical(app.trip, old app.trip)
   }
 

@@ -42,9 +42,12 @@ fn chance_of_seed(carrier: Carrier, terrain: Terrain, spot: Spot, year: Int) -> 
   }
 }
 
+// Plantain never comes but by boots.
+pub spec fn is_wild(seed: Seed) -> Bool { seed.carrier != :boots and seed.species != :plantain }
+
 // The seeds that waves, wind and birds bring in one year. Most fall where they can't grow.
 fn wild_seeds(terrain: Terrain, weather: Weather) -> List<Seed> {
-  claim every seed in result { seed.carrier != :boots }
+  claim every seed in result { is_wild(seed) }
 
   var seeds = List<Seed>()
   for spot in 0..grid.spot_count {
@@ -120,7 +123,7 @@ pub spec fn rooted(island: Island, seeds: [Seed]) -> [Seed] {
 pub spec fn has_sown(later: Island, earlier: Island, dropped: [Seed]) -> Bool {
   with_hers = earlier.arrivals + rooted(earlier, dropped)
   with_hers.is_prefix_of(later.arrivals)
-    and every at in with_hers.size..later.arrivals.size { later.arrivals[at].carrier != :boots }
+    and every at in with_hers.size..later.arrivals.size { is_wild(later.arrivals[at]) }
 }
 
 fn sow(edit island: Island, seeds: [Seed]) {
@@ -253,7 +256,7 @@ fn passed(take island: Island, weather: Weather, dropped: [Seed]) -> Island {
 
 // The island after this many years with nobody on it.
 pub fn untouched(island_number: Int, years: Size) -> Island {
-  claim every seed in result.arrivals { seed.carrier != :boots }
+  claim every seed in result.arrivals { is_wild(seed) }
 
   if years == 0 { return Island.new(Terrain.new(island_number)) }
   year = years - 1
