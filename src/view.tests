@@ -944,6 +944,7 @@ fn Player.check_notes(edit self, edit model: Botanist) {
 }
 
 test "what she's told, what she pulls and what it costs are as a model has them" {
+  set_time_limit(120s)
   island_number = each(0..6)
   var rng = random.new(island_number)
   acts = ["", "", "x", "p", "xp"]

@@ -34,7 +34,7 @@ fn main() {
   for summer in 2..=8 {
     terminal.add("\ry".bytes)
     wait_for(terminal, edit screen, "Summer {summer} of 8")
-    terminal.add("\rllllllkkjjjj".bytes)
+    terminal.add("\r{"lxpy".repeat(6)}kkjjjj".bytes)  // She examines and pulls what she can.
   }
 
   terminal.add("\ry".bytes)
