@@ -13,25 +13,31 @@ It needs a terminal of at least 80 by 24, and looks best in 256 colors, but can 
 | arrows, `hjkl` or `wasd` | Choose a shore, or walk. On the final map, choose a colony or another map |
 | Enter | Land, or sail home, which always asks first |
 | `c` | Clean your boots |
+| `x` | Examine the plant underfoot, for 40 minutes and one of the summer's three slides |
+| `p` | Pull up the plant underfoot, in 20 minutes. It asks first, unless you know that the plant is yours |
 | `n` | Read the notebook at any spot |
 | `?` | Explain the map, the ground and the score |
 | `q` | Quit, which asks first until the final map |
 | `y` | Answer yes to a question. `n` or Esc withdraws it |
 
-You get 1 point for each wild plant that you record and 5 for each wild species, and lose 2 for each plant of your own on the final map. Never cleaning scores about 55, and always cleaning about 105. To do better, use the field guide, and clean only before ground that suits what you may be carrying.
+Examining a plant tells you whether it's yours or wild, and how, when and where its colony arrived. From then on you know any plant of that colony when you stand on it, and you always know plantain as yours. A known plant's notebook entry ends in "yours" or "wild", and on the map one noted as yours has `!` after its letter. Pulling leaves the spot bare, and doesn't tell you whose the plant was.
+
+You get 1 point for each wild plant that you record and 5 for each wild species, and lose 2 for each plant of your own on the final map and 3 for each wild plant that you pulled. Without pulling, never cleaning scores about 55, and always cleaning about 105. To do better, use the field guide, and clean only before ground that suits what you may be carrying.
 
 ## What's proved
 These hold for every island and every way of playing. They're about the game's state, and stop short of what's drawn on the screen.
 
-- **Where plants grow.** Every plant stands on land whose soil and salt suit its species. The land and its salt never change, and soil never gets poorer. Enriching a spot adds 1 to its soil, up to 9, and kills its plant just if that's too rich for it. Neither that nor a plant's death touches another spot. Only a winter changes the island.
+- **Where plants grow.** Every plant stands on land whose soil and salt suit its species. The land and its salt never change, and soil never gets poorer. Enriching a spot adds 1 to its soil, up to 9, and kills its plant just if that's too rich for it. Neither that nor a plant's death touches another spot. Only a winter or pulling changes the island.
 - **Descent.** Every plant belongs to one recorded arrival, and the record is only ever added to. After a winter, each plant either stood on its spot before and is of the same colony, or has just arrived on that very spot, or is of the colony of a plant beside it whose seed fell there. A seed that waves, wind or gulls bring never takes a spot where a neighboring plant's seed fell and could grow. One off your boots can.
 - **Your seeds.** A seed leaves your boots ashore only by cleaning or by falling on the spot that you step onto, and each one that falls is noted. You can only pick one up from the plant that you step on. When you sail, each of that summer's seeds that fell on free ground that suits it is recorded once as your arrival, unless an earlier one of yours took the spot. Nothing else is put down to you.
 - **Blame.** The verdict is on the island that you walked. It and the last screen's list have each of your colonies once, with the number of its plants, and no other. The plants that count against you are just those of your colonies, and a record is marked to be struck out just if its plant was one of yours.
-- **The island without you.** Until a seed of yours takes root, the island is exactly as it would have been with nobody on it. So if the verdict lists no colony, the real island and the untouched one are the same.
+- **Knowing a plant.** The entry for the spot where you stand says whose its plant is just if that's plantain or you've examined its colony, and it's never wrong. Plantain is always yours. Examining works just on an unknown plant, with a slide and 40 minutes left, and costs those. It gives that plant's own arrival, and adds that colony alone to those that you know. Each summer starts with three slides.
+- **Pulling** works just on a plant underfoot, with 20 minutes left, and costs those. It removes that plant and its `?`, and no other plant, and leaves the soil, your records and the record of arrivals as they were. It happens only at a `y` to its question, or at a `p` on a plant noted as yours, in a window of at least 80 by 24. Neither pulling nor examining touches your boots, the seeds that you've dropped or the dice for them, and a refusal of either changes nothing.
+- **The island without you.** Until a seed of yours takes root or you pull a plant, the island is exactly as it would have been with nobody on it. So if the verdict lists no colony and counts no wild plant pulled, the real island and the untouched one are the same.
 - **The notebook** starts empty. It changes only at the spot where you stand, and there it says what's really on the ground.
 - **Cleaning** leaves no seed on your boots, and no warning. You're warned of every species that they carry, and of each that you've trodden on since you cleaned them that summer. With no warning, a step drops nothing.
 - **Time.** You can always take a step on land that you have time for. A step costs time and cleaning costs an hour, and one that's refused changes nothing. You only get more time in a new year, and you retire when you sail home from the last summer.
-- **Sailing and quitting.** A summer ends only at a `y` to the sailing question, in a window of at least 80 by 24. Before the final map, the game quits only at a `y` to the question about quitting, apart from Ctrl-C or a signal. `q`, `n`, Esc, and Enter ashore never change the time, the island, your boots or your notebook, and while a question is up, nothing but sailing does. This takes the terminal library's word for the key and the window's size.
+- **Sailing and quitting.** A summer ends only at a `y` to the sailing question, in a window of at least 80 by 24. Before the final map, the game quits only at a `y` to the question about quitting, apart from Ctrl-C or a signal. `q`, `n`, Esc, Enter ashore and a `p` that only asks never change the time, the island, your boots or your notebook, and while a question is up, nothing does but the sailing or pulling that it asks about. This takes the terminal library's word for the key and the window's size.
 
 The proofs are about calls that return, so they don't rule out a crash. They take the table of species as given, and say nothing of how the dice fall.
 
@@ -40,8 +46,9 @@ The proofs are about calls that return, so they don't rule out a crash. They tak
 - How often seeds cling, fall, spread and arrive, when storms strike, and which spots get richer. Waves and birds leave seeds only where they should, and a seed of yours changes nothing farther off than a step for each winter.
 - The shape of an island: all of it can be reached on foot, and salt falls off from the shore.
 - Which ground can be walked on, how many minutes each kind takes, and what you can glimpse.
-- Adding up the score, and that thoughtful cleaning beats both extremes, which automatic players check.
+- Counting the plants that you pulled, wild or of each colony, adding up the score, and that thoughtful cleaning beats both extremes, which automatic players check.
 - Which keys bring up a question or withdraw it, that `y` does answer it, how it's worded, and that it stays up through a resize. Random keys and resizes are compared with a model of those rules.
+- What the screen says when you examine or pull a plant or are refused, and that pulling doesn't give away whose the plant was. Whole games of examining and pulling are compared with a model, entry by entry and mark by mark.
 - The other keys, and everything on the screen. Tests play whole games, and compare the notebook's map, the warning, the final maps and the score sheet with what happened. They also check that no mark on the map has two meanings, and that nothing is drawn in the color of its background, in 16 colors or 256.
 
 ## What's checked as it runs
