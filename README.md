@@ -32,7 +32,7 @@ These hold for every island and every way of playing. They're about the game's s
 - **Your seeds.** A seed leaves your boots ashore only by cleaning or by falling on the spot that you step onto, and each one that falls is noted. You can only pick one up from the plant that you step on. When you sail, each of that summer's seeds that fell on free ground that suits it is recorded once as your arrival, unless an earlier one of yours took the spot. Nothing else is put down to you.
 - **Blame.** The verdict is on the island that you walked. It and the last screen's list have each of your colonies once, with the number of its plants, and no other. The plants that count against you are just those of your colonies, and a record is marked to be struck out just if its plant was one of yours.
 - **Knowing a plant.** The entry for the spot where you stand says whose its plant is just if that's plantain or you've examined its colony, and it's never wrong. Plantain is always yours. Examining works just on an unknown plant, with a slide and 40 minutes left, and costs those. It gives that plant's own arrival, and adds that colony alone to those that you know. Each summer starts with three slides.
-- **Pulling** works just on a plant underfoot, with 20 minutes left, and costs those. It removes that plant and its `?`, and no other plant, and leaves the soil, your records and the record of arrivals as they were. It happens only at a `y` to its question, or at a `p` on a plant noted as yours, in a window of at least 80 by 24. Neither pulling nor examining touches your boots, the seeds that you've dropped or the dice for them, and a refusal of either changes nothing.
+- **Pulling** works just on a plant underfoot, with 20 minutes left, and costs those. It removes that plant and your glimpse of it, and no other plant, and leaves the soil, your records and the record of arrivals as they were. It happens only at a `y` to its question, or at a `p` on a plant noted as yours, in a window of at least 80 by 24. Neither pulling nor examining touches your boots, the seeds that you've dropped or the dice for them, and a refusal of either changes nothing.
 - **The island without you.** Until a seed of yours takes root or you pull a plant, the island is exactly as it would have been with nobody on it. So if the verdict lists no colony and counts no wild plant pulled, the real island and the untouched one are the same.
 - **The notebook** starts empty. It changes only at the spot where you stand, and there it says what's really on the ground.
 - **Cleaning** leaves no seed on your boots, and no warning. You're warned of every species that they carry, and of each that you've trodden on since you cleaned them that summer. With no warning, a step drops nothing.
