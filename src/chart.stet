@@ -106,7 +106,7 @@ fn sea_tile(spot: Spot) -> Tile {
   Tile { ..ground_tile(:sea), text }
 }
 
-// A spot as the notebook has it. Bare ground that she has stood on shows its soil.
+// A spot as the notebook has it. Bare ground that she has noted shows its soil.
 fn noted_tile(trip: Expedition, spot: Spot) -> Tile {
   ground = trip.ground(spot)
   if ground is :sea { return sea_tile(spot) }

@@ -143,14 +143,36 @@ pub type Expedition {
     @notebook.origin_at(spot) == :yours
   }
 
-  // Only the entry for the spot that she stands on can change, and it then says what's there.
+  // An entry only changes while she stands on its spot, and it then says what's there.
   claim every method {
     every spot in 0..grid.spot_count {
-      @notebook.entries[spot] == (old @notebook).entries[spot] or @place == :ashore(spot)
+      if (old @notebook).entries[spot] is not none {
+        @notebook.entries[spot] == (old @notebook).entries[spot] or @place == :ashore(spot)
+      }
     }
   }
   claim if @place is :ashore(spot) {
     @notebook.entries[spot] == look(@island, spot, @year, @examined)
+  }
+
+  // Any other new entry is for bare land one step from her, and says what's really there.
+  claim every method {
+    every spot in 0..grid.spot_count {
+      if @notebook.entries[spot] != (old @notebook).entries[spot] and @place != :ashore(spot) {
+        @is_bare_land_beside_her(spot)
+          and @notebook.entries[spot] is some(entry)
+          and entry.year == @year
+          and entry.soil == @island.soils[spot]
+          and entry.salt == @island.terrain.salt(spot)
+          and entry.plant is none
+          and entry.origin is none
+      }
+    }
+  }
+
+  // She never misses any.
+  claim every spot in 0..grid.spot_count {
+    if @is_bare_land_beside_her(spot) { @notebook.entries[spot] is not none }
   }
 
   // She gains a record just when the plant underfoot is new to the notebook, and it's struck out
@@ -173,6 +195,13 @@ pub type Expedition {
 
 spec fn Expedition.carried_or_dropped(self, kind: Clinging) -> Int {
   @boots.count_of(kind) + boots.count_fallen(@dropped, kind)
+}
+
+spec fn Expedition.is_bare_land_beside_her(self, spot: Spot) -> Bool {
+  @place is :ashore(here)
+    and grid.distance(here, spot) == 1
+    and @island.terrain.ground(spot) != :sea
+    and @island.plants[spot] is none
 }
 
 pub fn Expedition.new(island_number: Int) -> Expedition {
@@ -444,6 +473,7 @@ fn Expedition.visit(edit self, spot: Spot) -> Finding {
 
   @place = :ashore(spot)
   @notebook.write(spot, look(@island, spot, @year, @examined))
+  @notebook.note_ground_beside(@island, spot, @year)
   @glimpses.extend(seen_from(@island, spot))
   if @island.species_at(spot) is some(species) { @boots.tread_on(species, spot, edit @rng) }
   finding

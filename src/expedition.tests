@@ -219,3 +219,32 @@ test "the winter after a pull is that of an island where the plant never stood" 
   trip.sail_home()
   expect trip.island == model
 }
+
+test "an entry for bare ground stays as it is while she's only beside its spot" {
+  var trip = landed(3, :west)
+  ahead = trip.here() + 1
+  if each(false, true) { _ = trip.walk(:east) }  // She may have stood there, or only seen it.
+  trip.sail_home()
+  trip.island.enrich(ahead)
+
+  _ = trip.land(:west)
+  expect trip.notebook.entries[ahead]?.year == 2 and trip.notebook.entries[ahead]?.soil == 1
+  expect trip.walk(:east) == :bare
+  expect trip.notebook.entries[ahead]?.year == 3 and trip.notebook.entries[ahead]?.soil == 2
+}
+
+test "passing a noted plant that has died doesn't make it a second record when it grows again" {
+  var trip = landed(3, :east)
+  expect trip.walk(:north) == :new_species(:sandwort)
+  spot = trip.here()
+  trip.sail_home()
+  trip.island.wither(spot)
+  _ = trip.land(:east)
+  expect trip.notebook.plant_at(spot) == :sandwort
+
+  trip.sail_home()
+  trip.island.wither(spot)
+  trip.island.arrive(Seed { species: :sandwort, carrier: :waves, spot, year: 3 })
+  _ = trip.land(:east)
+  expect trip.walk(:north) == :known(:sandwort) and trip.record_count() == 1
+}

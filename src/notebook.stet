@@ -1,5 +1,5 @@
 // What the botanist last saw at each spot. It doesn't follow the island, so it goes out of date.
-import ./grid { Spot }
+import ./grid { Direction, Spot }
 import ./island { Colony, Island }
 import ./species { Salt, Soil, Species }
 
@@ -8,7 +8,7 @@ pub type Origin = yours | wild
 // It has an `origin` only if she knew whose the plant was when she stood there.
 pub data Entry { year: Int, soil: Soil, salt: Salt, plant: Species?, origin: Origin? = none }
 
-// What she finds when she stands on a spot, having `examined` some colonies.
+// What she finds when she looks at a spot, having `examined` some colonies.
 pub fn look(island: Island, spot: Spot, year: Int, examined: [Colony]) -> Entry {
   claim result.year == year
     and result.soil == island.soils[spot]
@@ -55,6 +55,16 @@ pub fn Notebook.plant_at(self, spot: Spot) -> Species? { (try @entries[spot]).pl
 pub fn Notebook.origin_at(self, spot: Spot) -> Origin? { (try @entries[spot]).origin }
 
 pub fn Notebook.write(edit self, spot: Spot, entry: Entry) { @entries[spot] = entry }
+
+// Notes the bare land beside her. An entry that she already has stays until she stands on its spot.
+pub fn Notebook.note_ground_beside(edit self, island: Island, here: Spot, year: Int) {
+  for direction in Direction.all {
+    spot = grid.beside(here, direction) else continue
+    if @entries[spot] is none and island.terrain.is_land(spot) and island.plants[spot] is none {
+      @write(spot, look(island, spot, year, examined: []))
+    }
+  }
+}
 
 test "a second visit replaces the entry, even with bare ground" {
   var notebook = Notebook.new()

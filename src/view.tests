@@ -183,8 +183,9 @@ test "reading the notebook shows old entries, and changes nothing" {
   before = copy player.app.trip
   screen = player.press("n{"l".repeat(18)}k")
   expect screen.contains("V9, ash, 1965: soil 1, salt 2, sandwort.") and screen.contains("s<")
-  expect player.press("h").contains("U9, ash: not visited.")
-  expect player.press("c{"k".repeat(30)}").contains("U1, sea.")
+  expect player.press("h").contains("U9, ash, 1965: soil 1, salt 1, bare.")
+  expect player.press("h").contains("T9, ash: not visited.")
+  expect player.press("c{"k".repeat(30)}").contains("T1, sea.")
   expect player.press("n").contains("D10, sand, 1966")
   after = player.app.trip
   expect after.notebook == before.notebook and after.boots == before.boots
@@ -198,7 +199,7 @@ test "the help fits on the screen, and Enter closes it without landing" {
   expect player.press("\r").contains("Summer 1 of 8") and player.app.trip.place is :on_boat
 }
 
-test "under any keys, nothing is cut off, and the notebook changes only under her feet" {
+test "under any keys, nothing is cut off, and an entry is rewritten only under her feet" {
   var player = Player(each(0..4)), rng = random.new(player.app.trip.island_number)
   keys = "h j k l hh jj kk ll h j k l c x p n ? \r y".split(' ').list()
   var keys_after_the_end = 0
@@ -209,8 +210,11 @@ test "under any keys, nothing is cut off, and the notebook changes only under he
       expect not player.press("{key}").contains("…")
 
       trip = player.app.trip
-      rewritten = grid.spots_where(spot => trip.notebook.entries[spot] != before.entries[spot])
-      expect rewritten.all(spot => trip.place == :ashore(spot))
+      for spot in grid.spots_where(spot => trip.notebook.entries[spot] != before.entries[spot]) {
+        :ashore(here) = trip.place else panic("the notebook changed while she wasn't ashore")
+        is_first_look = before.entries[spot] is none and grid.distance(here, spot) == 1
+        expect spot == here or (is_first_look and trip.notebook.plant_at(spot) is none)
+      }
     }
   }
 }
@@ -992,4 +996,84 @@ test "what she's told, what she pulls and what it costs are as a model has them"
     expect pulled == 0 or words.contains("You pulled {pulled} plant")
     words = words_on(player.press("j"))
   }
+}
+
+// What the notebook says about the spot with a name such as F10.
+fn Player.entry(self, name: Str) -> Text { field_notes.entry_line(@app.trip, spot_named(name)) }
+
+fn Player.has_no_entry(self, name: Str) -> Bool { @entry(name).ends_with(": not visited.") }
+
+fn cells_named(screen: Str, names: [Str]) -> List<Text> {
+  names.map(name => cell_at(screen, spot_named(name)))
+}
+
+test "landing notes the bare land beside her, and the boat and the cursor note nothing" {
+  var player = Player()
+  expect entry_on(player.press("n")) == "D10, sand: not visited."
+  expect entry_on(player.press("l")) == "E10, ash: not visited."
+
+  screen = player.press("n\r")
+  expect entry_on(screen).starts_with("D10") and screen.contains("24h00 left")
+  expect cells_named(screen, ["D9", "D11", "E10"]) == [".1", ".1", ",1"]
+  expect entry_on(player.press("nl"))
+    == "E10, ash, 1965: soil 1, salt 2, bare. R S could grow here."
+  expect player.has_no_entry("E9") and player.has_no_entry("F10")
+  expect entry_on(player.press("hh")) == "C10, sea."
+  expect player.app.trip.notebook.entries[spot_named("C10")] is none
+}
+
+test "a step notes the bare land beside the spot that she comes to" {
+  var player = Player()
+  expect player.press("\rl").contains("23h40 left")
+  expect player.entry("F10") == "F10, ash, 1965: soil 1, salt 1, bare. M C P could grow here."
+  expect player.entry(each("E9", "E11")).contains("1965: soil 1, salt 2, bare.")
+  expect player.has_no_entry("G10")
+}
+
+test "a plant beside her stays a question mark until she stands on it" {
+  var player = Player()
+  var screen = player.press("l\r")
+  expect cells_named(screen, ["U10", "V11", "V9"]) == ["#0", "#0", "? "]
+  expect player.entry("U10") == "U10, lava, 1965: soil 0, salt 2, bare. Nothing could grow here."
+  expect player.has_no_entry("V9") and screen.contains("0 records")
+
+  screen = player.press("k")
+  expect screen.contains("A first for the island: sandwort!") and screen.contains("1 record,")
+  expect cells_named(screen, ["V8", "U9", "W9"]) == [",1", ",1", "? "]
+}
+
+test "looking leaves her boots clean, and reaches just one step even from the crater rim" {
+  var player = Player()
+  screen = player.press("\rcllllll")
+  expect entry_on(screen).starts_with("J10") and screen.contains("21h00 left")
+  expect cells_named(screen, ["K10", "J9"]) == ["^0", "? "]
+  expect player.entry("K10").ends_with("soil 0, salt 0, bare. M could grow here.")
+  expect screen.contains("0 records") and screen.contains("Your boots are clean")
+
+  expect entry_on(player.press("l")).starts_with("K10, crater rim")
+  expect not player.has_no_entry("L10")
+    and player.has_no_entry("M10")
+    and player.has_no_entry("L11")
+}
+
+test "the summer's last step notes the ground ahead, and a refused one doesn't" {
+  var player = Player()
+  screen = player.press("\r{pacing(70)}ll")
+  expect entry_on(screen).starts_with("F10") and screen.contains("0h00 left")
+  expect player.entry("G10").contains("1965: soil 1, salt 1, bare.")
+  player.check_refusal("l", "There isn't time for that.")
+  expect player.has_no_entry("H10")
+}
+
+test "ground noted from beside goes out of date, and is in the last screen's notebook" {
+  var player = Player()
+  screen = player.press("\r\ryl\r\ry")
+  expect screen.contains("Island 3, 1967") and cell_at(screen, spot_named("D9")) == "? "
+  expect player.entry("D11").contains("1965: soil 1, salt 3, bare.")
+  expect player.entry("U10").contains("1966: soil 0, salt 2, bare.")
+  expect player.entry("D9") == "D9, sand, 1965: soil 1, salt 3, bare. R S could grow here."
+
+  last_page = player.press("{"\r\ry".repeat(6)}h")
+  expect last_page.contains("Your notebook")
+  expect cells_named(last_page, ["D9", "D11", "U10"]) == [".1", ".1", "#0"]
 }
