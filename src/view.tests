@@ -1077,3 +1077,47 @@ test "ground noted from beside goes out of date, and is in the last screen's not
   expect last_page.contains("Your notebook")
   expect cells_named(last_page, ["D9", "D11", "U10"]) == [".1", ".1", "#0"]
 }
+
+// A model of the notebook, from the rules in NOTES.md alone. `lines` has what each entry should
+// say.
+data Notes { lines: Map<Spot, Text> = Map() }
+
+// She has landed on a spot or stepped onto it.
+fn Notes.come_to(edit self, here: Spot, island: Island, year: Int) {
+  for spot in grid.spots_where(spot => island.terrain.is_land(spot)) {
+    offset = (grid.column(spot) - grid.column(here), grid.row(spot) - grid.row(here))
+    is_beside = offset is (0, -1) | (1, 0) | (0, 1) | (-1, 0)
+    if spot == here or (is_beside and island.plants[spot] is none and not @lines.has(spot)) {
+      ground = "soil {island.soils[spot]}, salt {island.salt(spot)}"
+      @lines[spot] = "{1963 + year}: {ground}, {island.species_at(spot)?.title else "bare"}."
+    }
+  }
+}
+
+test "through whole games, the notebook has what a model has, and nothing else" {
+  island_number = each(0..4)
+  var player = Player(island_number), rng = random.new(island_number), model = Notes {}
+  for year in 2..=9 {
+    island = winter.untouched(island_number, year)  // She cleans before every step.
+    _ = player.press("{any_arrow(edit rng)}\r")
+    model.come_to(player.app.focus(), island, year)
+    for _ in 0..12 {
+      arrow = any_arrow(edit rng)
+      for _ in 0..3 {
+        if not player.press("c").contains("Your boots are clean") { break }
+        _ = player.press(arrow)
+        model.come_to(player.app.focus(), island, year)
+      }
+    }
+
+    _ = player.press("\ry")
+    for spot in 0..grid.spot_count {
+      expect (player.app.trip.notebook.entries[spot] is not none) == model.lines.has(spot)
+      if model.lines.get(spot) is some(line) {
+        expect field_notes.entry_line(player.app.trip, spot).contains(line)
+      }
+    }
+  }
+
+  expect model.lines.size > 50 and player.app.trip.record_count() > 0
+}
