@@ -9,7 +9,7 @@ pub fn show() {
   ui.column(height: :fill, gap: 1, padding: (1, 0), () => {
     topic(
       "Survey.",
-      "You have {expedition.days_per_summer} days each summer. Stand on a plant to record it. A ? is something green, which you can see from farthest on the crater rim. The map shows what you last saw: a capital for a plant from this summer, a small letter for an older one, a ! for one noted as yours, and a digit for the soil of bare ground. Reading your notebook takes no time.",
+      "You have {expedition.days_per_summer} days each summer. Stand on a plant to record it. A ? is something green, seen from farthest on the crater rim. The map shows what you last noted: a capital for this summer's plant, a small letter for an older one, a ! for one noted as yours, and a digit for bare ground's soil. You also note bare ground beside you, if it has no entry. Reading notes takes no time.",
     )
     topic(
       "Your boots.",

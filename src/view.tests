@@ -1121,3 +1121,8 @@ test "through whole games, the notebook has what a model has, and nothing else" 
 
   expect model.lines.size > 50 and player.app.trip.record_count() > 0
 }
+
+test "the help says that she notes the ground beside her" {
+  var player = Player()
+  expect words_on(player.press("?")).contains("You also note bare ground beside you")
+}
