@@ -20,6 +20,8 @@ It needs a terminal of at least 80 by 24, and looks best in 256 colors, but can 
 | `q` | Quit, which asks first until the final map |
 | `y` | Answer yes to a question. `n` or Esc withdraws it |
 
+Whenever you land or take a step, you also note the soil and salt of the bare land to your north, east, south and west, and the map shows its soil digit. That takes no time. A plant beside you stays a `?` until you stand on it. Looking only fills spots that have no entry, since an entry stays until you stand on its spot, so check its year: the soil may have got richer since.
+
 Examining a plant tells you whether it's yours or wild, and how, when and where its colony arrived. From then on you know any plant of that colony when you stand on it, and you always know plantain as yours. A known plant's notebook entry ends in "yours" or "wild", and on the map one noted as yours has `!` after its letter. Pulling leaves the spot bare, and doesn't tell you whose the plant was.
 
 You get 1 point for each wild plant that you record and 5 for each wild species, and lose 2 for each plant of your own on the final map and 3 for each wild plant that you pulled. Without pulling, never cleaning scores about 55, and always cleaning about 105. To do better, use the field guide, and clean only before ground that suits what you may be carrying.
@@ -34,7 +36,8 @@ These hold for every island and every way of playing. They're about the game's s
 - **Knowing a plant.** The entry for the spot where you stand says whose its plant is just if that's plantain or you've examined its colony, and it's never wrong. Plantain is always yours. Examining works just on an unknown plant, with a slide and 40 minutes left, and costs those. It gives that plant's own arrival, and adds that colony alone to those that you know. Each summer starts with three slides.
 - **Pulling** works just on a plant underfoot, with 20 minutes left, and costs those. It removes that plant and your glimpse of it, and no other plant, and leaves the soil, your records and the record of arrivals as they were. It happens only at a `y` to its question, or at a `p` on a plant noted as yours, in a window of at least 80 by 24. Neither pulling nor examining touches your boots, the seeds that you've dropped or the dice for them, and a refusal of either changes nothing.
 - **The island without you.** Until a seed of yours takes root or you pull a plant, the island is exactly as it would have been with nobody on it. So if the verdict lists no colony and counts no wild plant pulled, the real island and the untouched one are the same.
-- **The notebook** starts empty. It changes only at the spot where you stand, and there it says what's really on the ground.
+- **The notebook** starts empty. An entry changes only while you stand on its spot, and there it says what's really on the ground.
+- **Looking ahead.** While you're ashore, all bare land one step north, east, south or west of you has an entry. Apart from the spot where you stand, only those spots gain one, and it has that year and the real soil and salt. Landing still costs no time and a step just its own minutes. Neither changes the island, and only the plant underfoot can add a record or a seed.
 - **Cleaning** leaves no seed on your boots, and no warning. You're warned of every species that they carry, and of each that you've trodden on since you cleaned them that summer. With no warning, a step drops nothing.
 - **Time.** You can always take a step on land that you have time for. A step costs time and cleaning costs an hour, and one that's refused changes nothing. You only get more time in a new year, and you retire when you sail home from the last summer.
 - **Sailing and quitting.** A summer ends only at a `y` to the sailing question, in a window of at least 80 by 24. Before the final map, the game quits only at a `y` to the question about quitting, apart from Ctrl-C or a signal. `q`, `n`, Esc, Enter ashore and a `p` that only asks never change the time, the island, your boots or your notebook, and while a question is up, nothing does but the sailing or pulling that it asks about. This takes the terminal library's word for the key and the window's size.
@@ -46,6 +49,7 @@ The proofs are about calls that return, so they don't rule out a crash. They tak
 - How often seeds cling, fall, spread and arrive, when storms strike, and which spots get richer. Waves and birds leave seeds only where they should, and a seed of yours changes nothing farther off than a step for each winter.
 - The shape of an island: all of it can be reached on foot, and salt falls off from the shore.
 - Which ground can be walked on, how many minutes each kind takes, and what you can glimpse.
+- That the same keys give the same score as before you could look ahead, by a few games whose scores are known, and how ground noted from beside reads and is drawn. Whole games are compared with a model of the notebook, entry by entry.
 - Counting the plants that you pulled, wild or of each colony, adding up the score, and that thoughtful cleaning beats both extremes, which automatic players check.
 - Which keys bring up a question or withdraw it, that `y` does answer it, how it's worded, and that it stays up through a resize. Random keys and resizes are compared with a model of those rules.
 - What the screen says when you examine or pull a plant or are refused, and that pulling doesn't give away whose the plant was. Whole games of examining and pulling are compared with a model, entry by entry and mark by mark.
