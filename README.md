@@ -20,29 +20,29 @@ It needs a terminal of at least 80 by 24, and looks best in 256 colors, but can 
 | `q` | Quit, which asks first until the final map |
 | `y` | Answer yes to a question. `n` or Esc withdraws it |
 
-Whenever you land or take a step, you also note the soil and salt of the bare land to your north, east, south and west, and the map shows its soil digit. That takes no time. A plant beside you stays a `?` until you stand on it. Looking only fills spots that have no entry, since an entry stays until you stand on its spot, so check its year: the soil may have got richer since.
+Whenever you land or take a step, you also note the soil and salt of the bare land to your north, east, south and west, and the map shows its soil digit. That takes no time. A plant beside you stays a `?` until you stand on it. Looking only fills spots that have no entry, since an entry stays until you stand on its spot, so check its year: the soil may have got richer since, or the plant may have died.
 
 Examining a plant tells you whether it's yours or wild, and how, when and where its colony arrived. From then on you know any plant of that colony when you stand on it, and you always know plantain as yours. A known plant's notebook entry ends in "yours" or "wild", and on the map one noted as yours has `!` after its letter. Pulling leaves the spot bare, and doesn't tell you whose the plant was.
 
 You get 1 point for each wild plant that you record and 5 for each wild species, and lose 2 for each plant of your own on the final map and 3 for each wild plant that you pulled. Without pulling, never cleaning scores about 55, and always cleaning about 105. To do better, use the field guide, and clean only before ground that suits what you may be carrying.
 
 ## What's proved
-These hold for every island and every way of playing. They're about the game's state, and stop short of what's drawn on the screen.
+These hold for every island and every way of playing. They're about the game's state. What's drawn on the screen is only tested, and so is which key does what, except where a rule names the key.
 
-- **Where plants grow.** Every plant stands on land whose soil and salt suit its species. The land and its salt never change, and soil never gets poorer. Enriching a spot adds 1 to its soil, up to 9, and kills its plant just if that's too rich for it. Neither that nor a plant's death touches another spot. Only a winter or pulling changes the island.
-- **Descent.** Every plant belongs to one recorded arrival, and the record is only ever added to. After a winter, each plant either stood on its spot before and is of the same colony, or has just arrived on that very spot, or is of the colony of a plant beside it whose seed fell there. A seed that waves, wind or gulls bring never takes a spot where a neighboring plant's seed fell and could grow. One off your boots can.
-- **Your seeds.** A seed leaves your boots ashore only by cleaning or by falling on the spot that you step onto, and each one that falls is noted. You can only pick one up from the plant that you step on. When you sail, each of that summer's seeds that fell on free ground that suits it is recorded once as your arrival, unless an earlier one of yours took the spot. Nothing else is put down to you.
-- **Blame.** The verdict is on the island that you walked. It and the last screen's list have each of your colonies once, with the number of its plants, and no other. The plants that count against you are just those of your colonies, and a record is marked to be struck out just if its plant was one of yours.
-- **Knowing a plant.** The entry for the spot where you stand says whose its plant is just if that's plantain or you've examined its colony, and it's never wrong. Plantain is always yours. Examining works just on an unknown plant, with a slide and 40 minutes left, and costs those. It gives that plant's own arrival, and adds that colony alone to those that you know. Each summer starts with three slides.
-- **Pulling** works just on a plant underfoot, with 20 minutes left, and costs those. It removes that plant and your glimpse of it, and no other plant, and leaves the soil, your records and the record of arrivals as they were. It happens only at a `y` to its question, or at a `p` on a plant noted as yours, in a window of at least 80 by 24. Neither pulling nor examining touches your boots, the seeds that you've dropped or the dice for them, and a refusal of either changes nothing.
+- **Where plants grow.** Every plant stands on land whose soil and salt suit its species. The land and its salt never change, and soil never gets poorer. Enriching a spot adds 1 to its soil, up to 9, and kills its plant if, and only if, that's too rich for it. Neither that nor a plant's death touches another spot. Only a winter or pulling changes the island.
+- **Descent.** Every plant belongs to one colony, which began with one recorded arrival. Arrivals are never changed or removed. After a winter, each plant was there already, has just arrived on that very spot, or was seeded by a plant beside it and shares its colony. A seed that waves, wind or gulls bring never takes a spot where a neighboring plant's seed fell and could grow. One off your boots can.
+- **Your seeds.** Ashore, you pick up seeds only from the plant that you step on, and lose them only by cleaning or by dropping them on the spot that you step onto. The game keeps track of each one that falls. When you sail, each of that summer's seeds that fell on free ground that suits it is recorded once as your arrival, unless an earlier one of yours took the spot. Nothing else is put down to you.
+- **Blame.** The verdict is on the island that you walked. The last screen's list has each of your colonies once, with its number of plants, and no wild colony. The living plants that count against you are exactly those of your colonies, and the records marked to be struck out are exactly those of your plants.
+- **Knowing a plant.** If the plant underfoot is plantain, or you've examined its colony, its entry says whose it is, and is never wrong. Otherwise the entry doesn't say. Plantain is always yours. Examining needs only an unknown plant underfoot, a slide and 40 minutes, and uses up the slide and the time. It gives that plant's own arrival, and you come to know that colony alone. Each summer starts with three slides.
+- **Pulling** needs only a plant underfoot and 20 minutes, and uses up that time. It removes that plant and your glimpse of it, and no other plant, and leaves the soil, your records and the record of arrivals as they were. It happens only at a `y` to its question, or at a `p` on a plant noted as yours, in a window of at least 80 by 24. Neither pulling nor examining touches your boots, the seeds that you've dropped or the dice for them, and a refusal of either changes nothing.
 - **The island without you.** Until a seed of yours takes root or you pull a plant, the island is exactly as it would have been with nobody on it. So if the verdict lists no colony and counts no wild plant pulled, the real island and the untouched one are the same.
 - **The notebook** starts empty. An entry changes only while you stand on its spot, and there it says what's really on the ground.
-- **Looking ahead.** While you're ashore, all bare land one step north, east, south or west of you has an entry. Apart from the spot where you stand, only those spots gain one, and it has that year and the real soil and salt. Landing still costs no time and a step just its own minutes. Neither changes the island, and only the plant underfoot can add a record or a seed.
+- **Looking ahead.** While you're ashore, all bare land one step north, east, south or west of you has an entry. No other spot gains one, except the one where you stand. A new entry has this year and the real soil and salt, but one from an earlier summer is kept, and may no longer be true. Looking takes no time, adds no record or seed, and doesn't change the island.
 - **Cleaning** leaves no seed on your boots, and no warning. You're warned of every species that they carry, and of each that you've trodden on since you cleaned them that summer. With no warning, a step drops nothing.
-- **Time.** You can always take a step on land that you have time for. A step costs time and cleaning costs an hour, and one that's refused changes nothing. You only get more time in a new year, and you retire when you sail home from the last summer.
-- **Sailing and quitting.** A summer ends only at a `y` to the sailing question, in a window of at least 80 by 24. Before the final map, the game quits only at a `y` to the question about quitting, apart from Ctrl-C or a signal. `q`, `n`, Esc, Enter ashore and a `p` that only asks never change the time, the island, your boots or your notebook, and while a question is up, nothing does but the sailing or pulling that it asks about. This takes the terminal library's word for the key and the window's size.
+- **Time.** You can always step onto walkable ground if you have the time. That all land is walkable is only tested. Landing is free, a step costs its ground's minutes and cleaning costs an hour. A refused step or cleaning changes nothing. You only get more time in a new year, and you retire when you sail home from the last summer.
+- **Sailing and quitting.** A summer ends only at a `y` to the sailing question, in a window of at least 80 by 24. Before the final map, the game quits only at a `y` to the question about quitting, apart from Ctrl-C or a signal. `q`, `n`, Esc and Enter ashore never change the time, the island, your boots or your notebook, and nor does asking whether to pull. While a question is up, only the sailing or pulling that it asks about can change those.
 
-The proofs are about calls that return, so they don't rule out a crash. They take the table of species as given, and say nothing of how the dice fall.
+The proofs are about calls that return, so they don't rule out a crash. They take the table of species as given, trust the terminal library for the key pressed and the window's size, and say nothing of how the dice fall.
 
 ## What's only tested
 - That the last voyage is followed by just three winters, each with its own year's weather. What's proved of a winter holds for each of them.
