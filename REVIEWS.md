@@ -22,3 +22,24 @@ README.md or NOTES.md allows each of these, but each can cost a player. The wors
 4. **A game isn't saved.** Ctrl-C or closing the terminal loses every summer so far, without a question.
 
 One slip of wording: the score sheet says "1 wild records", as at the end of the game in 1.
+
+## 2027-01-08, a second review of the same code
+No bug found. The four points above still stand.
+
+### What I tried
+- 60 whole games of the built program, about 37,000 keys, by a player that reads only the screen, never cleans, and pulls up to 106 plants. On the last screen, the score sheet, the count of plants, each colony's story and marks, and "Had you never come" all agreed with each other and with the keys pressed, for up to 47 colonies. At random moments, Ctrl-L redrew just what was already there.
+- The main path of each of the seven cases of the ticket on examining and pulling, in the built program, without the resize.
+- Keys as other terminals send them: application-mode arrows, keypad Enter, an arrow that arrives in two parts, a terminal's replies, mouse reports and bad UTF-8. None caused a step or an answer that wasn't meant.
+- Starting with six settings of TERM, with input or output redirected, with no terminal, and with odd arguments. SIGTERM, SIGINT, SIGQUIT and SIGHUP each put the terminal back. A burst of 20,000 keys took under 3 seconds of CPU and about 3 MB, and an idle game takes no CPU.
+- README.md's typical scores. Never cleaning averages 52 on 1,000 islands, and always cleaning 105 on 200.
+
+### For the owner to decide
+None of these breaks SPEC.md, README.md or NOTES.md. The worst is first.
+
+1. **You can lose many points for plants that would have grown there anyway.** A seed off your boots sprouts before a wild neighbor's can, and blame goes by descent, as NOTES.md says.
+   - On island 121, land in the west, go four east and sail, in all eight summers. One moss seed, carried from F10 to G10, costs 32 points for its 16 plants. But "Had you never come" has moss on all 16 spots, and says "different, at 0 spots". Nothing on the screen explains how both can be true.
+   - Of 4,800 games that repeat a straight walk of 1 to 4 steps, 70 lost points for plants with no spot different.
+2. **The count of plants under "Had you never come" is that of the real island.** On island 3, land in the west, go two east and sail, in 1965 and 1966, and then land and sail at once in each summer. That page's map has 96 plants, and none of them came by boots. Under it is "106 plants live here: 27 by waves, 47 by wind, 18 by birds, 14 by boots."
+3. **That page's key leaves out its commonest mark.** In the same game, 12 of the 18 changed spots show `-!`, which means that nothing would have grown there. The key has only `M!`, which means "yours" on the page before and "a wild moss would be here" on this one.
+4. **The last screen's notebook is only a map.** `n` and `?` do nothing there, so an entry's year, salt and "wild" can't be read once the game is over, just when you could compare them with the truth.
+5. **A refused cleaning sends you to the boat while you can still walk.** On island 3, land in the west, step east and west by turns for 70 steps, and press `c`. It says "There isn't time for that. Press Enter for the boat.", though the 40 minutes left are enough for two more steps.
