@@ -1,5 +1,6 @@
 // A Session runs the view with no terminal.
 import colors { ColorSupport }
+import crc
 import random
 import ./grid { Spot }
 import ./helpers { invisible }
@@ -1125,4 +1126,34 @@ test "through whole games, the notebook has what a model has, and nothing else" 
 test "the help says that she notes the ground beside her" {
   var player = Player()
   expect words_on(player.press("?")).contains("You also note bare ground beside you")
+}
+
+// Plays all eight summers by keys that the island's number decides.
+fn Player.play_at_random(edit self) {
+  var rng = random.new(@app.trip.island_number)
+  acts = ["", "", "", "c", "x", "py"]
+  for _ in 0..8 {
+    var keys = "{any_arrow(edit rng)}\r"
+    for _ in 0..12 {
+      keys.add("{any_arrow(edit rng).repeat(3)}{acts[rng.below(acts.size)]}")
+    }
+
+    _ = @press("{keys}\ry")
+  }
+}
+
+// These change only if the game itself does, and never with what the screen says of it.
+test "the same keys give the same island, notebook and score as they always have" {
+  (island_number, island_sum, notebook_sum, score) = each(
+    (3, 150038314, 3473703007, 1),
+    (4, 3948565950, 788363107, -10),
+    (121, 2746970244, 1236229890, -9),
+  )
+  var player = Player(island_number)
+  player.play_at_random()
+  outcome = player.app.trip.verdict() else panic("the game is over")
+  island = "{outcome.island.soils} {outcome.island.plants} {outcome.island.arrivals}"
+  expect Int(crc.crc32(0, island)) == island_sum
+  expect Int(crc.crc32(0, "{player.app.trip.notebook.entries}")) == notebook_sum
+  expect outcome.score() == score
 }
