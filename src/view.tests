@@ -1157,3 +1157,30 @@ test "the same keys give the same island, notebook and score as they always have
   expect Int(crc.crc32(0, "{player.app.trip.notebook.entries}")) == notebook_sum
   expect outcome.score() == score
 }
+
+test "an old entry for bare ground warns of what richer soil would suit" {
+  var player = Player(4)
+  _ = player.press("\rl\ry\r\ry\rl")
+  expect entry_on(player.press("nl"))
+    == "E10, gull ledges, 1965: soil 0, salt 1, bare. Suited M; if richer, L C W G P."
+  expect entry_on(player.press("nl"))
+    == "E10, gull ledges, 1967: soil 1, salt 1, bare. M C P could grow here."
+}
+
+test "on the boat, last summer's entries are old too, and may have suited nothing" {
+  var player = Player()
+  _ = player.press("\r\ryl\r\ry")
+  expect entry_on(player.press("nh"))
+    == "U10, lava, 1966: soil 0, salt 2, bare. Suited none; if richer, R S L V G."
+  expect entry_on(player.press("nhnk"))
+    == "D9, sand, 1965: soil 1, salt 3, bare. Suited R S; if richer, L V."
+}
+
+test "a dead plant stays as noted until she stands there, and rich ground has no second list" {
+  var player = Player(4)
+  expect entry_on(player.press("k\rl")).ends_with("sea rocket.")
+  expect cell_at(player.press("\ry\r"), spot_named("O3")) == "r "
+  expect entry_on(player.press("l"))
+    == "O3, sand, 1966: soil 4, salt 3, bare. S L V could grow here."
+  expect entry_on(player.press("\rynl")) == "O3, sand, 1966: soil 4, salt 3, bare. Suited S L V."
+}
