@@ -175,6 +175,15 @@ pub type Expedition {
     if @is_bare_land_beside_her(spot) { @notebook.entries[spot] is not none }
   }
 
+  // An entry's salt is still right, and so is its soil, except that winters may have enriched it.
+  claim every spot in 0..grid.spot_count {
+    if @notebook.entries[spot] is some(entry) {
+      entry.salt == @island.terrain.salt(spot)
+        and entry.soil <= @island.soils[spot]
+        and (entry.year < @year or (entry.year == @year and entry.soil == @island.soils[spot]))
+    }
+  }
+
   // She gains a record just when the plant underfoot is new to the notebook, and it's struck out
   // just if that plant descends from a seed off her boots.
   claim every method {
@@ -202,6 +211,14 @@ spec fn Expedition.is_bare_land_beside_her(self, spot: Spot) -> Bool {
     and grid.distance(here, spot) == 1
     and @island.terrain.ground(spot) != :sea
     and @island.plants[spot] is none
+}
+
+// However old an entry is, it leaves out no species that its spot's real soil and salt suit now.
+pub proof fn entries_miss_no_species(trip: Expedition, spot: Spot, species: Species) {
+  claim if trip.notebook.entries[spot] is some(entry)
+      and species.can_grow(trip.island.soils[spot], trip.island.terrain.salt(spot)) {
+    entry.prospects().has(species)
+  }
 }
 
 pub fn Expedition.new(island_number: Int) -> Expedition {

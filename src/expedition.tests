@@ -1,3 +1,5 @@
+import ./field_notes
+
 fn landed(island_number: Int, side: Direction) -> Expedition {
   var trip = Expedition.new(island_number)
   _ = trip.land(side) catch _ { panic("she starts on the boat") }
@@ -247,4 +249,34 @@ test "passing a noted plant that has died doesn't make it a second record when i
   trip.island.arrive(Seed { species: :sandwort, carrier: :waves, spot, year: 3 })
   _ = trip.land(:east)
   expect trip.walk(:north) == :known(:sandwort) and trip.record_count() == 1
+}
+
+// Compares the words of each entry for bare ground with the island as it really is.
+fn Expedition.check_bare_entries(self) {
+  for spot, noted in @notebook.entries {
+    entry = noted else continue
+    if entry.plant is not none { continue }
+
+    (_, some(advice)) = field_notes.entry_line(self, spot).cut_text("bare.") else panic("it's bare")
+    named = advice.words().map(word => word.trim_chars(ascii_set(";.")))
+    for species in Species.all {
+      if species.can_grow(@island.soils[spot], @island.salt(spot)) {
+        expect named.has(species.letter)
+      }
+    }
+
+    expect advice.contains("could grow") == (entry.year == @year)
+  }
+}
+
+test "an entry for bare ground names all that its spot suits now, however old it is" {
+  island_number = each(0..6)
+  var trip = Expedition.new(island_number), rng = random.new(island_number)
+  while trip.place is :on_boat {
+    _ = trip.land(Direction.all[rng.below(4)])
+    trip.wander(edit rng, is_careful: false)
+    trip.check_bare_entries()
+    trip.sail_home()
+    trip.check_bare_entries()
+  }
 }

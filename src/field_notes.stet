@@ -99,7 +99,7 @@ pub fn entry_line(trip: Expedition, spot: Spot) -> Text {
     return "{seen}, {species.title}, {origin.name}."
   }
 
-  suited = Species.all.filter(species => species.can_grow(entry.soil, entry.salt))
+  suited = entry.prospects()
   letters = suited.map(species => species.letter).join(" ")
   "{seen}, bare. {if suited.is_empty() { "Nothing" } else { letters }} could grow here."
 }

@@ -8,6 +8,11 @@ pub type Origin = yours | wild
 // It has an `origin` only if she knew whose the plant was when she stood there.
 pub data Entry { year: Int, soil: Soil, salt: Salt, plant: Species?, origin: Origin? = none }
 
+// The species that could grow on the entry's ground, as far as she can tell from it.
+pub fn Entry.prospects(self) -> List<Species> {
+  Species.all.filter(species => species.can_grow(@soil, @salt))
+}
+
 // What she finds when she looks at a spot, having `examined` some colonies.
 pub fn look(island: Island, spot: Spot, year: Int, examined: [Colony]) -> Entry {
   claim result.year == year
