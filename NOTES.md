@@ -1,10 +1,5 @@
 # Notes
 
-## Open question
-Should looking from beside a spot replace an entry that the notebook already has? The ticket "Let me see the ground one step ahead" notes the bare land beside you at every step, with this year. But rule 4 and SPEC.md keep an entry until you stand on its spot, and the ticket doesn't replace that rule. So for now, looking only fills spots that have no entry. The catch is that the entry for the ground ahead may be from an earlier summer, and its soil may have got richer since.
-
-Replacing old entries for bare ground would need only your word to loosen rule 4. Replacing the entry for a plant that has died would also break rule 14, since that species would be a second record if it grew there again.
-
 ## Rules that must always hold
 1. A plant only ever grows where the soil and the salt suit its species.
 2. Every plant descends from exactly one recorded arrival, and the record is never rewritten.
@@ -20,12 +15,14 @@ Replacing old entries for bare ground would need only your word to loosen rule 4
 12. Pulling removes only the plant underfoot, and never changes the record of arrivals.
 13. What I note from beside a spot is what's really there at that moment.
 14. Looking costs no time, adds no record, and changes nothing on the island or my boots, so the same keys give the same island and score as they would without it.
+15. An entry for bare ground never leaves out a species that the spot's real soil and salt suit now, however old the entry is.
 
 ## Other rules
 - A wild plant's seed that you move is a new arrival, and its colony is yours. The colony that it came from stays wild.
 - Blame goes by descent alone. A wild colony stays wild, even if your plants made room for it.
 - A visit means standing on the spot. But the notebook says "not visited" only of land that has no entry.
 - When you land or take a step, you note the bare land to your north, east, south and west, if it has no entry yet. It gets this year, its soil and its salt, and reads and shows like bare ground that you've stood on, on the last screen's notebook too. Like any entry, it then stays until you stand there.
+- Only this summer's entry for bare ground says what "could grow here". An older one reads "Suited M; if richer, L C W G P." The first list has the species that the noted soil and salt suit, or "none". The second has all the others that the same salt and any richer soil would suit, and is left out if there are none. Both are in the field guide's order.
 - A plant beside you isn't noted, and nor is the sea. You note nothing farther than one step, even from the crater rim, and nothing from the boat or with the notebook's cursor.
 - A spot holds one plant, and a seed never displaces a living one.
 - When two plants seed one spot in a winter, the first in map order wins: north, then west, east and south.

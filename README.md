@@ -20,7 +20,7 @@ It needs a terminal of at least 80 by 24, and looks best in 256 colors, but can 
 | `q` | Quit, which asks first until the final map |
 | `y` | Answer yes to a question. `n` or Esc withdraws it |
 
-Whenever you land or take a step, you also note the soil and salt of the bare land to your north, east, south and west, and the map shows its soil digit. That takes no time. A plant beside you stays a `?` until you stand on it. Looking only fills spots that have no entry, since an entry stays until you stand on its spot, so check its year: the soil may have got richer since, or the plant may have died.
+Whenever you land or take a step, you also note the soil and salt of the bare land to your north, east, south and west, and the map shows its soil digit. That takes no time. A plant beside you stays a `?` until you stand on it. Looking only fills spots that have no entry, since an entry stays until you stand on its spot, so a plant that has died or been replaced still shows as you noted it. The soil may have got richer too, so an earlier summer's entry for bare ground says what it suited then, and what else richer soil would suit: "Suited M; if richer, L C W G P."
 
 Examining a plant tells you whether it's yours or wild, and how, when and where its colony arrived. From then on you know any plant of that colony when you stand on it, and you always know plantain as yours. A known plant's notebook entry ends in "yours" or "wild", and on the map one noted as yours has `!` after its letter. Pulling leaves the spot bare, and doesn't tell you whose the plant was.
 
@@ -38,6 +38,7 @@ These hold for every island and every way of playing. They're about the game's s
 - **The island without you.** Until a seed of yours takes root or you pull a plant, the island is exactly as it would have been with nobody on it. So if the verdict lists no colony and counts no wild plant pulled, the real island and the untouched one are the same.
 - **The notebook** starts empty. An entry changes only while you stand on its spot, and there it says what's really on the ground.
 - **Looking ahead.** While you're ashore, all bare land one step north, east, south or west of you has an entry. No other spot gains one, except the one where you stand. A new entry has this year and the real soil and salt, but one from an earlier summer is kept, and may no longer be true. Looking takes no time, adds no record or seed, and doesn't change the island.
+- **Old entries.** However old an entry is, its salt is still right and the real soil is at least as rich. This summer's entries have the real soil. The species that the game works out for an entry include every one that the spot's real soil and salt suit now. Putting those into words is only tested, and so is that there are none too many.
 - **Cleaning** leaves no seed on your boots, and no warning. You're warned of every species that they carry, and of each that you've trodden on since you cleaned them that summer. With no warning, a step drops nothing.
 - **Time.** You can always step onto walkable ground if you have the time. That all land is walkable is only tested. Landing is free, a step costs its ground's minutes and cleaning costs an hour. A refused step or cleaning changes nothing. You only get more time in a new year, and you retire when you sail home from the last summer.
 - **Sailing and quitting.** A summer ends only at a `y` to the sailing question, in a window of at least 80 by 24. Before the final map, the game quits only at a `y` to the question about quitting, apart from Ctrl-C or a signal. `q`, `n`, Esc and Enter ashore never change the time, the island, your boots or your notebook, and nor does asking whether to pull. While a question is up, only the sailing or pulling that it asks about can change those.

@@ -217,7 +217,7 @@ spec fn Expedition.is_bare_land_beside_her(self, spot: Spot) -> Bool {
 pub proof fn entries_miss_no_species(trip: Expedition, spot: Spot, species: Species) {
   claim if trip.notebook.entries[spot] is some(entry)
       and species.can_grow(trip.island.soils[spot], trip.island.terrain.salt(spot)) {
-    entry.prospects().has(species)
+    entry.prospects(trip.year).has(species)
   }
 }
 

@@ -5,6 +5,7 @@ import ./app { calendar }
 import ./chart { Tile }
 import ./expedition { Expedition, Minutes, minutes_per_day, minutes_per_summer }
 import ./grid { Spot }
+import ./notebook { Entry }
 import ./species { Species }
 import ./terrain { Ground }
 
@@ -99,7 +100,22 @@ pub fn entry_line(trip: Expedition, spot: Spot) -> Text {
     return "{seen}, {species.title}, {origin.name}."
   }
 
-  suited = entry.prospects()
-  letters = suited.map(species => species.letter).join(" ")
-  "{seen}, bare. {if suited.is_empty() { "Nothing" } else { letters }} could grow here."
+  "{seen}, bare. {outlook(entry, trip.year)}"
+}
+
+// What an entry's bare ground suits. Only one from this `year` can speak of the present.
+fn outlook(entry: Entry, year: Int) -> Text {
+  prospects = entry.prospects(year)
+  if entry.year == year {
+    return "{letters(prospects) else "Nothing"} could grow here."
+  }
+
+  suited = entry.prospects(entry.year)
+  past = "Suited {letters(suited) else "none"}"
+  others = letters(prospects.filter(species => not suited.has(species))) else return "{past}."
+  "{past}; if richer, {others}."
+}
+
+fn letters(list: [Species]) -> Text? {
+  if list.is_empty() { none } else { list.map(species => species.letter).join(" ") }
 }

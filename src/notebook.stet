@@ -8,9 +8,13 @@ pub type Origin = yours | wild
 // It has an `origin` only if she knew whose the plant was when she stood there.
 pub data Entry { year: Int, soil: Soil, salt: Salt, plant: Species?, origin: Origin? = none }
 
-// The species that could grow on the entry's ground, as far as she can tell from it.
-pub fn Entry.prospects(self) -> List<Species> {
-  Species.all.filter(species => species.can_grow(@soil, @salt))
+// The species that could grow on the entry's ground in `year`, as far as she can tell from it. Once
+// a winter has passed, the soil may be as noted or any richer.
+pub fn Entry.prospects(self, year: Int) -> List<Species> {
+  Species.all.filter(species => {
+    soil = if year == @year { @soil } else { max(@soil, species.soil.0) }
+    species.can_grow(soil, @salt)
+  })
 }
 
 // What she finds when she looks at a spot, having `examined` some colonies.

@@ -242,7 +242,14 @@ test "the screen keeps what she saw at each spot, through every winter" {
     var screen = player.press("\ry")
     if player.app.final is not none { screen = player.press("h") }  // the notebook's page
     for spot, sighting in sightings {
-      expect field_notes.entry_line(player.app.trip, spot) == sighting.line
+      line = field_notes.entry_line(player.app.trip, spot)
+      if sighting.line.cut_text("bare. ") is (noted, some(advice)) {
+        suited = advice.trim_suffix(" could grow here.").replace("Nothing", "none")
+        expect line.cut(';').0.trim_suffix(".") == "{noted}bare. Suited {suited}"
+      } else {
+        expect line == sighting.line
+      }
+
       cell = cell_at(screen, spot)
       if not sighting.letter.is_empty() {
         mark = if sighting.letter == "P" { "!" } else { " " }
@@ -1072,7 +1079,7 @@ test "ground noted from beside goes out of date, and is in the last screen's not
   expect screen.contains("Island 3, 1967") and cell_at(screen, spot_named("D9")) == "? "
   expect player.entry("D11").contains("1965: soil 1, salt 3, bare.")
   expect player.entry("U10").contains("1966: soil 0, salt 2, bare.")
-  expect player.entry("D9") == "D9, sand, 1965: soil 1, salt 3, bare. R S could grow here."
+  expect player.entry("D9") == "D9, sand, 1965: soil 1, salt 3, bare. Suited R S; if richer, L V."
 
   last_page = player.press("{"\r\ry".repeat(6)}h")
   expect last_page.contains("Your notebook")
@@ -1183,4 +1190,10 @@ test "a dead plant stays as noted until she stands there, and rich ground has no
   expect entry_on(player.press("l"))
     == "O3, sand, 1966: soil 4, salt 3, bare. S L V could grow here."
   expect entry_on(player.press("\rynl")) == "O3, sand, 1966: soil 4, salt 3, bare. Suited S L V."
+}
+
+test "the longest entry fills the screen's 80 columns, and isn't cut off" {
+  var player = Player(4)
+  expect entry_on(player.press("\rl\rynl"))
+    == "D10, gull ledges, 1965: soil 0, salt 2, bare. Suited none; if richer, R S L V G."
 }
