@@ -1197,3 +1197,27 @@ test "the longest entry fills the screen's 80 columns, and isn't cut off" {
   expect entry_on(player.press("\rl\rynl"))
     == "D10, gull ledges, 1965: soil 0, salt 2, bare. Suited none; if richer, R S L V G."
 }
+
+// The line under the last screen's key, which counts the plants.
+fn count_on(screen: Str) -> Text { screen.lines()[grid.height + 2].trim() }
+
+// She goes two east in 1965 and 1966, and stays on the beach after that.
+fn Player.sow_twice(edit self) -> Text { @press("{"\rll\ry".repeat(2)}{"\r\ry".repeat(6)}") }
+
+test "the island without her has its own count of plants, and the other pages have the real one" {
+  var player = Player()
+  real = "106 plants live here: 27 by waves, 47 by wind, 18 by birds, 14 by boots."
+  screen = player.sow_twice()
+  expect count_on(screen) == real and words_on(screen).contains(" Score -21 ")
+  expect count_on(player.press("l"))
+    == "96 plants would live here: 26 by waves, 52 by wind, 18 by birds."
+  expect count_on(player.press("l")) == real
+}
+
+test "she's blamed by descent, even where the same species would have grown anyway" {
+  var player = Player(121)
+  words = words_on(player.finish("llll"))
+  expect words.contains(" 16 plants of yours -32 ") and words.contains(" Score -19 ")
+  expect count_on(player.press("l"))
+    == "73 plants would live here: 12 by waves, 40 by wind, 21 by birds."
+}
