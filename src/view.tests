@@ -5,7 +5,7 @@ import random
 import ./grid { Spot }
 import ./helpers { invisible }
 import ./island { Colony, Island }
-import ./species { Carrier }
+import ./species { Carrier, Species }
 import ./winter
 
 type Player { app: App, session: ui.Session }
@@ -1220,4 +1220,40 @@ test "she's blamed by descent, even where the same species would have grown anyw
   expect words.contains(" 16 plants of yours -32 ") and words.contains(" Score -19 ")
   expect count_on(player.press("l"))
     == "73 plants would live here: 12 by waves, 40 by wind, 21 by birds."
+}
+
+// The marks that the map has on land.
+fn Player.marks_on(self, screen: Str) -> List<Text> {
+  grid.spots_where(spot => @app.trip.ground(spot) != :sea).map(spot => cell_at(screen, spot))
+}
+
+// The species whose letter is in a mark, as a capital or not.
+fn species_in(mark: Str) -> Species? {
+  Species.all.first_where(species => mark.upper_ascii().contains(species.letter)).map(each => each)
+}
+
+// Words such as "3 by wind", for the plants that came by each of these carriers.
+fn shares_of(plants: [Carrier], carriers: [Carrier]) -> Text {
+  carriers.map(by => "{plants.count(plant => plant == by)} by {by.name}").join(", ")
+}
+
+test "after any game, each island's count is that of the plants on its map" (island_number: u32) {
+  var player = Player(island_number)
+  player.play_at_random()
+
+  // A wild plant came as its species does. On the final map, hers are the capitals.
+  var screen = player.press("")
+  real: List<Carrier> = player.marks_on(screen).filter_map(mark => {
+    species = try species_in(mark)
+    if mark.contains(species.letter) { Carrier.boots } else { species.carrier }
+  })
+
+  real_count = "{real.size} plants live here: {shares_of(real, Carrier.all)}."
+  expect count_on(screen) == real_count
+
+  screen = player.press("l")
+  wild = player.marks_on(screen).filter_map(mark => species_in(mark)?.carrier)
+  expect count_on(screen)
+    == "{wild.size} plants would live here: {shares_of(wild, [:waves, :wind, :birds])}."
+  expect count_on(player.press("l")) == real_count
 }
