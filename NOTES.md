@@ -19,7 +19,7 @@
 
 ## Other rules
 - A wild plant's seed that you move is a new arrival, and its colony is yours. The colony that it came from stays wild.
-- Blame goes by descent alone. A wild colony stays wild, even if your plants made room for it.
+- A wild colony stays wild, even if your plants made room for it.
 - A visit means standing on the spot. But the notebook says "not visited" only of land that has no entry.
 - When you land or take a step, you note the bare land to your north, east, south and west, if it has no entry yet. It gets this year, its soil and its salt, and reads and shows like bare ground that you've stood on, on the last screen's notebook too. Like any entry, it then stays until you stand there.
 - Only this summer's entry for bare ground says what "could grow here". An older one reads "Suited M; if richer, L C W G P." The first list has the species that the noted soil and salt suit, or "none". The second has all the others that the same salt and any richer soil would suit, and is left out if there are none. Both are in the field guide's order.
@@ -30,6 +30,7 @@
 - Soil never gets poorer. A plant dies when the soil gets too rich for it, in a storm, or when you pull it up.
 - Gulls nest from the winter after the second summer. They enrich their ledges, and leave seeds on and beside them.
 - The final map is drawn three winters after the last summer. A colony of yours that has died out by then, or that you pulled all of, is listed, but costs nothing.
+- Under "Had you never come", the count of plants is that island's, and has no share for boots. The other two pages count the real island. The score sheet, the colonies and their stories are the same on all three.
 - A plant is a new record whenever the notebook doesn't have that species on that spot. So one that grows where you pulled another is a new record, and the old record stays, struck out or not as before.
 - You glimpse plants within 3 steps, within 8 from the crater rim, and all along the shore from the boat. Glimpses last for that summer, and don't go in the notebook.
 - No `?` shows where the notebook already has a plant, so you can't tell from afar that a noted plant has died or been replaced.

@@ -24,7 +24,9 @@ Whenever you land or take a step, you also note the soil and salt of the bare la
 
 Examining a plant tells you whether it's yours or wild, and how, when and where its colony arrived. From then on you know any plant of that colony when you stand on it, and you always know plantain as yours. A known plant's notebook entry ends in "yours" or "wild", and on the map one noted as yours has `!` after its letter. Pulling leaves the spot bare, and doesn't tell you whose the plant was.
 
-You get 1 point for each wild plant that you record and 5 for each wild species, and lose 2 for each plant of your own on the final map and 3 for each wild plant that you pulled. Without pulling, never cleaning scores about 55, and always cleaning about 105. To do better, use the field guide, and clean only before ground that suits what you may be carrying.
+You get 1 point for each wild plant that you record and 5 for each wild species, and lose 2 for each plant of your own on the final map and 3 for each wild plant that you pulled. Blame goes by descent: a plant is yours if it descends from a seed off your boots, even where the same species would have grown anyway. So you can lose points though "Had you never come" differs at no spot.
+
+Without pulling, never cleaning scores about 55, and always cleaning about 105. To do better, use the field guide, and clean only before ground that suits what you may be carrying.
 
 ## What's proved
 These hold for every island and every way of playing. They're about the game's state. What's drawn on the screen is only tested, and so is which key does what, except where a rule names the key.

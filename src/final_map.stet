@@ -6,6 +6,7 @@ import ./chart
 import ./expedition { Expedition }
 import ./field_notes { heading, muted, swatch }
 import ./grid
+import ./island { Island }
 import ./species { Carrier }
 import ./verdict { Blame, Verdict }
 
@@ -25,7 +26,7 @@ pub fn show(trip: Expedition, edit final: Reveal) {
   })
 
   ui.styled_text(caption(final), wraps: false)
-  ui.label(census(final.verdict))
+  ui.label(census(final.verdict, final.page))
   ui.column(height: :fixed(2), () => ui.text(story(final), style: field_notes.narration))
 }
 
@@ -107,15 +108,20 @@ fn caption(final: Reveal) -> List<Run> {
   runs
 }
 
-fn plants_by(outcome: Verdict, carrier: Carrier) -> Size {
-  outcome.island.plants.count(
-    plant => plant is some(colony) and outcome.island.arrivals[colony].carrier == carrier
-  )
+fn plants_by(island: Island, carrier: Carrier) -> Size {
+  island.plants.count(plant => plant is some(colony) and island.arrivals[colony].carrier == carrier)
 }
 
-fn census(outcome: Verdict) -> Text {
-  shares = Carrier.all.map(carrier => "{plants_by(outcome, carrier)} by {carrier.name}")
-  "{outcome.all_plants().with_noun("plant", "plants")} live here: {shares.join(", ")}."
+fn census(outcome: Verdict, page: Page) -> Text {
+  match page {
+    :blame | :notebook => tally(outcome.island, "live", Carrier.all)
+    :untouched => tally(outcome.untouched, "would live", [:waves, :wind, :birds])
+  }
+}
+
+fn tally(island: Island, verb: Str, carriers: [Carrier]) -> Text {
+  shares = carriers.map(carrier => "{plants_by(island, carrier)} by {carrier.name}")
+  "{island.plant_count().with_noun("plant", "plants")} {verb} here: {shares.join(", ")}."
 }
 
 fn story(final: Reveal) -> Text {

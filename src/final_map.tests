@@ -1,4 +1,4 @@
-import ./island { Island, Seed }
+import ./island { Seed }
 import ./species { Species }
 import ./terrain { Terrain }
 import ./verdict { Record }

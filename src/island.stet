@@ -55,6 +55,8 @@ pub fn Island.salt(self, spot: Spot) -> Salt { @terrain.salt(spot) }
 
 pub fn Island.species_at(self, spot: Spot) -> Species? { @arrivals[try @plants[spot]].species }
 
+pub fn Island.plant_count(self) -> Size { @plants.count(plant => plant is not none) }
+
 // Whether the plant on this spot descends from a seed that came by boots.
 pub fn Island.is_her_doing(self, spot: Spot) -> Bool {
   @plants[spot] is some(colony) and @arrivals[colony].carrier == :boots

@@ -79,8 +79,6 @@ fn blames_on(island: Island) -> List<Blame> {
   blames
 }
 
-pub fn Verdict.all_plants(self) -> Size { @island.plants.count(plant => plant is not none) }
-
 pub fn Verdict.her_plants(self) -> Int {
   claim result == range_list(0, grid.spot_count).count(spot => @island.is_her_doing(spot))
 

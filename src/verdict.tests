@@ -24,7 +24,7 @@ test "her colonies count against her, and her records of them don't count" {
     Blame { colony: 1, founder: died, plants: 0 },
     Blame { colony: 2, founder: thrived, plants: 2 },
   ]
-  expect verdict.all_plants() == 3 and verdict.her_plants() == 2
+  expect verdict.island.plant_count() == 3 and verdict.her_plants() == 2
   expect grid.spots_where(spot => verdict.is_changed(spot)) == [c, d]
   expect verdict.wild_records() == 2 and verdict.wild_species() == 1
   expect verdict.score() == 2 + 5 - 4
