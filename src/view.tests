@@ -1257,3 +1257,21 @@ test "after any game, each island's count is that of the plants on its map" (isl
     == "{wild.size} plants would live here: {shares_of(wild, [:waves, :wind, :birds])}."
   expect count_on(player.press("l")) == real_count
 }
+
+test "a cleaning that she has no time for says what it takes, and she can still walk" {
+  var player = Player()
+  expect player.press("\r{pacing(70)}").contains("0h40 left")
+  player.check_refusal("c", "That takes 60 minutes, and you have 40 left.")
+  expect not player.press("").contains("boat")
+  expect entry_on(player.press("l")).starts_with("E10")
+}
+
+test "she's sent to the boat only once she has no time left" {
+  var player = Player()
+  screen = player.press("{to_sandwort}{"kj".repeat(35)}")
+  expect entry_on(screen).starts_with("V9") and screen.contains("0h20 left")
+  player.check_refusal(each("x", "j"), "That takes 40 minutes, and you have 20 left.")
+
+  expect player.press("py").contains("0h00 left")
+  player.check_refusal(each("c", "k"), "There isn't time for that. Press Enter for the boat.")
+}
