@@ -1275,3 +1275,66 @@ test "she's sent to the boat only once she has no time left" {
   expect player.press("py").contains("0h00 left")
   player.check_refusal(each("c", "k"), "There isn't time for that. Press Enter for the boat.")
 }
+
+// The minutes that a key would take, from the rules alone, or none if there's another reason to
+// refuse it.
+fn minutes_for(key: Str, trip: Expedition, here: Spot) -> Int? {
+  has_plant = trip.notebook.plant_at(here) is not none
+  is_unknown = has_plant and trip.notebook.origin_at(here) is none
+  match key {
+    "c" => if trip.boots.suspects.is_empty() { none } else { 60 }
+    "x" => if is_unknown and trip.slides_left > 0 { 40 } else { none }
+    "p" => if has_plant { 20 } else { none }
+    else => match trip.ground(try grid.beside(here, Direction.all[try "kljh".find_bytes(key)])) {
+      :sea => none
+      :sand | :ash => 20
+      :lava | :crater | :ledges => 40
+    }
+  }
+}
+
+// Tries each key that takes time on a copy of the game. `refusals` gains the minutes that each
+// refused act takes, and those that she had left.
+fn check_time_refusals(start: App, edit refusals: Set<(Text, Int, Int)>) {
+  left = start.trip.minutes_left
+  for key in ["h", "j", "k", "l", "c", "x", "p"] {
+    var player = Player { app: start, session: ui.Session.new((80, 24)) }
+    if minutes_for(key, start.trip, start.focus()) is some(needed) and needed > left {
+      reason: Text = if left == 0 {
+        "There isn't time for that. Press Enter for the boat."
+      } else {
+        "That takes {needed} minutes, and you have {left} left."
+      }
+
+      player.check_refusal(key, reason)
+      expect player.app.message == reason
+      refusals.add((if "hjkl".contains(key) { "step" } else { key }, needed, left))
+    } else {
+      screen = player.press(key)
+      expect not screen.contains("That takes") and not screen.contains("isn't time")
+      expect not screen.contains("for the boat") or screen.contains(" 0h00 left")
+    }
+  }
+}
+
+test "whatever she tries in a summer's last hour, she's sent to the boat only with no time left" {
+  var refusals = Set<(Text, Int, Int)>()
+  for island_number in 0..6 {
+    var game = App.new(island_number), rng = random.new(island_number)
+    while game.final is none {
+      game.side = Direction.all[rng.below(4)]
+      game.land()
+      for _ in 0..100 {
+        before = game.trip.minutes_left
+        if rng.below(8) == 0 { game.examine() } else { game.walk(Direction.all[rng.below(4)]) }
+        if game.trip.minutes_left < min(before, 61) { check_time_refusals(game, edit refusals) }
+      }
+
+      game.sail_home()
+    }
+  }
+
+  // Each of the two kinds of step, cleaning, examining and pulling, with each time that's too
+  // short.
+  expect refusals.size == 1 + 2 + 3 + 2 + 1
+}
