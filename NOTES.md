@@ -43,6 +43,7 @@
 - `p` pulls a plant that you know as yours at once. Otherwise it asks "Pull it up?", with "It may be wild." or, if you know so, "It's wild." Pulling tells you nothing about whose the plant was.
 - A pulled plant's spot is bare at once, in the notebook too, and shows no `?`. Its soil stays. The plant doesn't seed or enrich anything that winter, and any seed may take its place, even one that fell there from your boots that summer. Seeds that you carried off are unaffected.
 - `x` and `p` do nothing on the boat. Ashore, a refusal says why, asks nothing and costs nothing. It gives the first reason of these: bare ground, a known plant (`x`), no slide (`x`), too little time.
+- A step, cleaning or examining that's refused for time says "That takes 60 minutes, and you have 40 left.", with its own numbers. Only with no time left does a refusal send you to the boat.
 - Neither `x` nor `p` changes your boots or the weather, or throws the dice for which seeds cling and fall. A pulled plant can't be trodden on again, so a walk that returns to its spot may go differently from there on.
 - A colony's story says how many of its plants you pulled, if any. If you pulled a wild plant, you're never "A ghost with a notebook", and the game never says that the island is just as it would have been. "Had you never come" still counts the spots that differ, which may be 0.
 - Enter ashore always asks before sailing, in the last summer too: "Sail home early?" with an hour or more left, and "Sail home?" with less. Landing takes one Enter.

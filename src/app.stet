@@ -1,5 +1,5 @@
 // The state of the interface, and what the player can do to it.
-import ./expedition { Expedition, Finding, Refusal }
+import ./expedition { Expedition, Finding, Minutes, Refusal }
 import ./grid { Direction, Spot }
 import ./island { Seed }
 import ./species { Carrier }
@@ -136,16 +136,19 @@ fn App.report(edit self, message: Str) {
   }
 }
 
-fn App.refuse(edit self, refusal: Refusal) { @message = explain(refusal) }
+fn App.refuse(edit self, refusal: Refusal) { @message = explain(refusal, @trip.minutes_left) }
 
-table explain(refusal: Refusal) -> Str {
-  :wrong_place   => "You can't do that from here."
-  :water         => "That's the sea."
-  :too_late      => "There isn't time for that. Press Enter for the boat."
-  :already_clean => "Your boots are clean already."
-  :no_plant      => "There's no plant here."
-  :already_known => "You already know whose this plant is."
-  :no_slide      => "You have no slides left this summer."
+fn explain(refusal: Refusal, minutes_left: Minutes) -> Text {
+  match refusal {
+    :wrong_place => "You can't do that from here."
+    :water => "That's the sea."
+    :too_late(_) if minutes_left == 0 => "There isn't time for that. Press Enter for the boat."
+    :too_late(needed) => "That takes {needed} minutes, and you have {minutes_left} left."
+    :already_clean => "Your boots are clean already."
+    :no_plant => "There's no plant here."
+    :already_known => "You already know whose this plant is."
+    :no_slide => "You have no slides left this summer."
+  }
 }
 
 fn describe(finding: Finding) -> Text {

@@ -45,7 +45,7 @@ pub type Place = on_boat | ashore(Spot) | retired
 pub type Refusal =
   | wrong_place
   | water
-  | too_late
+  | too_late(needed: Minutes)
   | already_clean
   | no_plant
   | already_known
@@ -284,7 +284,7 @@ pub fn Expedition.walk(edit self, direction: Direction) -> Finding {
   :ashore(here) = @place else fail Refusal.wrong_place
   next = grid.beside(here, direction) else fail Refusal.water
   minutes = minutes_to_enter(@ground(next)) else fail Refusal.water
-  if minutes > @minutes_left { fail Refusal.too_late }
+  if minutes > @minutes_left { fail Refusal.too_late(minutes) }
 
   @minutes_left -= minutes
   @dropped.append(@boots.shed(next, @year, edit @rng))
@@ -309,7 +309,7 @@ pub fn Expedition.clean_boots(edit self) -> Size {
 
   if @place is not :ashore(_) { fail Refusal.wrong_place }
   if @boots.suspects.is_empty() { fail Refusal.already_clean }
-  if minutes_to_clean > @minutes_left { fail Refusal.too_late }
+  if minutes_to_clean > @minutes_left { fail Refusal.too_late(minutes_to_clean) }
 
   @minutes_left -= minutes_to_clean
   @boots.clean()
@@ -342,7 +342,7 @@ pub fn Expedition.examine(edit self) -> Seed {
   colony = @island.plants[here] else fail Refusal.no_plant
   if @notebook.origin_at(here) is not none { fail Refusal.already_known }
   if @slides_left == 0 { fail Refusal.no_slide }
-  if minutes_to_examine > @minutes_left { fail Refusal.too_late }
+  if minutes_to_examine > @minutes_left { fail Refusal.too_late(minutes_to_examine) }
 
   @minutes_left -= minutes_to_examine
   @slides_left -= 1
@@ -355,7 +355,7 @@ pub fn Expedition.examine(edit self) -> Seed {
 pub fn Expedition.spot_to_pull(self) -> Spot {
   :ashore(here) = @place else fail Refusal.wrong_place
   if @island.plants[here] is none { fail Refusal.no_plant }
-  if minutes_to_pull > @minutes_left { fail Refusal.too_late }
+  if minutes_to_pull > @minutes_left { fail Refusal.too_late(minutes_to_pull) }
   here
 }
 

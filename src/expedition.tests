@@ -21,7 +21,7 @@ fn Expedition.wander(edit self, edit rng: random.Rng, is_careful: Bool) {
       direction = Direction.all[rng.below(4)]
       for _ in 0..3 {
         if is_careful and not @boots.suspects.is_empty() { break }
-        _ = @walk(direction) catch :water | :too_late { break }
+        _ = @walk(direction) catch :water | :too_late(_) { break }
       }
     }
   }
@@ -81,8 +81,8 @@ test "a summer has time for 72 easy steps, and no more" {
     _ = trip.walk(:west)
   }
 
-  expect trip.walk(:east) fails :too_late
-  expect trip.clean_boots() fails :too_late
+  expect trip.walk(:east) fails :too_late(20)
+  expect trip.clean_boots() fails :too_late(60)
 }
 
 test "the notebook goes out of date, until she stands there again" {

@@ -47,10 +47,10 @@ fn survey(edit trip: Expedition, habit: Habit) {
     }
 
     if wants_to_clean {
-      _ = trip.clean_boots() catch :too_late { return }
+      _ = trip.clean_boots() catch :too_late(_) { return }
     }
 
-    _ = trip.walk(direction) catch :too_late { return }
+    _ = trip.walk(direction) catch :too_late(_) { return }
   }
 }
 

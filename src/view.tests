@@ -745,7 +745,7 @@ const to_sandwort = "l\rk"  // at V9, in 1965
 test "examining can take the summer's last 40 minutes, but not its last 20" {
   var player = Player()
   expect player.press("{to_sandwort}{pacing(70)}").contains("0h20 left")
-  player.check_refusal("x", "There isn't time for that.")
+  player.check_refusal("x", "That takes 40 minutes, and you have 20 left.")
 
   player = Player()
   words = words_on(player.press("{to_sandwort_cleanly}{pacing(66)}x"))
@@ -917,7 +917,10 @@ fn Player.check_act(edit self, edit model: Botanist, key: Str) {
   if key == "x" {
     if known != "" { return @check_refusal(key, "already know") }
     if model.slides == 0 { return @check_refusal(key, "no slides") }
-    if minutes < 40 { return @check_refusal(key, "isn't time") }
+    if minutes == 0 { return @check_refusal(key, "isn't time") }
+    if minutes < 40 {
+      return @check_refusal(key, "takes 40 minutes, and you have {minutes} left")
+    }
 
     founder = model.island.arrivals[colony]
     words = words_on(@press(key))
