@@ -1341,3 +1341,25 @@ test "whatever she tries in a summer's last hour, she's sent to the boat only wi
   // short.
   expect refusals.size == 1 + 2 + 3 + 2 + 1
 }
+
+// The line under the last screen's map, which has the page's title and its key.
+fn key_on(screen: Str) -> Text { screen.lines()[grid.height + 1].trim() }
+
+const untouched_key = "Had you never come  m  same  M+ would grow  -- would be bare"
+
+test "the island without her shows what would grow and what would be bare, and its key has both" {
+  var player = Player()
+  _ = player.sow_twice()
+  screen = player.press("l")
+  expect key_on(screen) == "{untouched_key}  18 spots differ"
+  expect cells_named(screen, ["E10", "F10", "F8"]) == ["R+", "M+", "--"]
+  expect player.marks_on(screen).count(mark => mark == "--") == 12
+}
+
+test "the key says how many spots differ, even if that's one or none" {
+  (island_number, walk, ending) =
+    each((5, "lll", "1 spot differs"), (121, "llll", "0 spots differ"))
+  var player = Player(island_number)
+  _ = player.finish(walk)
+  expect key_on(player.press("l")) == "{untouched_key}  {ending}"
+}
