@@ -1363,3 +1363,47 @@ test "the key says how many spots differ, even if that's one or none" {
   _ = player.finish(walk)
   expect key_on(player.press("l")) == "{untouched_key}  {ending}"
 }
+
+// A mark as a key would show it, with moss in place of its species.
+fn as_moss(mark: Str) -> Text {
+  letter = species_in(mark)?.letter else return mark
+  mark.replace(letter, "M").replace(letter.lower_ascii(), "m")
+}
+
+test "after any game, no mark is both hers and wild, and the second map's key explains it all" (
+  island_number: u32,
+) {
+  var player = Player(island_number)
+  player.play_at_random()
+  (final_screen, screen, notebook_screen) = (player.press(""), player.press("l"), player.press("l"))
+  outcome = player.app.trip.verdict() else panic("the game is over")
+
+  // Whether each mark is on a plant of hers, on whichever page. The notebook doesn't always say.
+  var is_hers = Map<Text, Bool>(), differences = 0
+  for spot in grid.spots_where(spot => outcome.island.terrain.is_land(spot)) {
+    (real, wild) = (outcome.island.species_at(spot), outcome.untouched.species_at(spot))
+    for (page, is_shown, hers) in [
+      (final_screen[..], real is not none, outcome.island.is_her_doing(spot)),
+      (screen[..], wild is not none, false),
+      (notebook_screen[..], player.app.trip.notebook.origin_at(spot) == :yours, true),
+    ] {
+      if is_shown {
+        expect is_hers.get_or_insert(as_moss(cell_at(page, spot)), hers) == hers
+      }
+    }
+
+    if real is none and wild is none { continue }
+    meaning = if real == wild {
+      "same"
+    } else if wild is none {
+      "would be bare"
+    } else {
+      "would grow"
+    }
+
+    expect key_on(screen).contains("  {as_moss(cell_at(screen, spot))} {meaning}  ")
+    if real != wild { differences += 1 }
+  }
+
+  expect key_on(screen).contains("  {differences} spot")
+}
