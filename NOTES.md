@@ -16,6 +16,7 @@
 13. What I note from beside a spot is what's really there at that moment.
 14. Looking costs no time, adds no record, and changes nothing on the island or my boots, so the same keys give the same island and score as they would without it.
 15. An entry for bare ground never leaves out a species that the spot's real soil and salt suit now, however old the entry is.
+16. On the last screen, the count of plants and the key under "Had you never come" agree with that page's map, and no mark means "yours" on one page and a wild plant on another.
 
 ## Other rules
 - A wild plant's seed that you move is a new arrival, and its colony is yours. The colony that it came from stays wild.
@@ -30,6 +31,7 @@
 - Soil never gets poorer. A plant dies when the soil gets too rich for it, in a storm, or when you pull it up.
 - Gulls nest from the winter after the second summer. They enrich their ledges, and leave seeds on and beside them.
 - The final map is drawn three winters after the last summer. A colony of yours that has died out by then, or that you pulled all of, is listed, but costs nothing.
+- On "Had you never come", a spot differs if another species would grow there, or none. It shows the capital of the plant that would grow and `+`, or `--` if it would be bare. A spot with the same species on both islands shows its small letter, even if the real plant is yours.
 - Under "Had you never come", the count of plants is that island's, and has no share for boots. The other two pages count the real island. The score sheet, the colonies and their stories are the same on all three.
 - A plant is a new record whenever the notebook doesn't have that species on that spot. So one that grows where you pulled another is a new record, and the old record stays, struck out or not as before.
 - You glimpse plants within 3 steps, within 8 from the crater rim, and all along the shore from the boat. Glimpses last for that summer, and don't go in the notebook.

@@ -82,10 +82,10 @@ pub fn founding_tile() -> Tile {
   Tile { text: "()", style: Style { color: ink, background: :numbered(208), bold: true } }
 }
 
-// What would grow on a spot that she has changed.
+// What would grow on a spot that she has changed. It would be wild, so it never has a `!`.
 pub fn changed_tile(species: Species?) -> Tile {
   Tile {
-    text: "{species?.letter else "-"}!",
+    text: if species is some(wild) { "{wild.letter}+" } else { "--" },
     style: Style { color: ink, background: :numbered(81) },
   }
 }

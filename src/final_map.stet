@@ -87,13 +87,11 @@ fn caption(final: Reveal) -> List<Run> {
       (chart.blamed_tile(:moss, is_selected: true), "chosen colony"),
       (chart.founding_tile(), "where its seed fell"),
     ]
-    :untouched => {
-      changed = grid.spots_where(spot => final.verdict.is_changed(spot)).size
-      [
-        (chart.faded_tile(:moss), "as it is now"),
-        (chart.changed_tile(:moss), "different, at {changed.with_noun("spot", "spots")}"),
-      ]
-    }
+    :untouched => [
+      (chart.faded_tile(:moss), "same"),
+      (chart.changed_tile(:moss), "would grow"),
+      (chart.changed_tile(none), "would be bare"),
+    ]
     :notebook => [
       (chart.faded_tile(:moss), "as you last saw it"),
       (chart.faded_tile(:moss).noted_as_hers(), "noted as yours"),
@@ -103,6 +101,11 @@ fn caption(final: Reveal) -> List<Run> {
   var runs: List<Run> = [title]
   for (tile, meaning) in key {
     runs.extend([swatch(tile), Run { text: " {meaning}  ", style: muted }])
+  }
+
+  if final.page is :untouched {
+    changed = grid.spots_where(spot => final.verdict.is_changed(spot)).size
+    runs.push(Run { text: changed.with_noun("spot differs", "spots differ"), style: muted })
   }
 
   runs

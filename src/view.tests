@@ -163,8 +163,7 @@ test "each colony has its story, and there are two maps to compare with" {
   expect screen.contains("P*P*P*P*") and screen.contains("(PP*")
   expect player.press("j")
     .contains("In 1967 you carried a seed of plantain from the mainland to H7.")
-  expect player.press("l")
-    .contains("Had you never come  m  as it is now  M! different, at 20 spots")
+  expect player.press("l").contains("{untouched_key}  20 spots differ")
   expect player.press("l").contains("Your notebook")
   expect player.press(up).contains("The final map")
   _ = player.press("q")
@@ -175,7 +174,7 @@ test "a botanist who never leaves the beach causes nothing" {
   var player = Player()
   screen = player.finish("")
   expect screen.contains("You caused no colonies.") and screen.contains("Not one seed fell")
-  expect player.press("jkl").contains("different, at 0 spots")
+  expect player.press("jkl").contains("  0 spots differ")
 }
 
 test "reading the notebook shows old entries, and changes nothing" {
@@ -278,7 +277,7 @@ test "a player who only steps when the screen says that her boots are clean drop
   }
 
   expect player.press("").contains("Not one seed fell") and player.app.trip.record_count() > 0
-  expect player.press("l").contains("different, at 0 spots")
+  expect player.press("l").contains("  0 spots differ")
 }
 
 test "seeds that fall where they can't grow leave the island as it would have been" {
@@ -287,7 +286,7 @@ test "seeds that fall where they can't grow leave the island as it would have be
   screen = player.finish("")
   expect screen.contains("You caused no colonies.") and screen.contains("and none took root")
   other = player.press("l")
-  expect other.contains("different, at 0 spots")
+  expect other.contains("  0 spots differ")
   expect grid.spots_where(spot => cell_at(screen, spot) != cell_at(other, spot)).is_empty()
 }
 
@@ -339,7 +338,7 @@ test "the second map shows the island without her, and marks where that differs"
   for spot in grid.spots_where(spot => wild.terrain.is_land(spot)) {
     species = wild.species_at(spot)
     expected = if species != real.species_at(spot) {
-      "{species?.letter else "-"}!"
+      if species is some(growing) { "{growing.letter}+" } else { "--" }
     } else if species is some(growing) {
       "{growing.letter.lower_ascii()} "
     } else {
@@ -867,7 +866,7 @@ test "a wild plant that she pulled costs 3 points, and the island isn't as it wo
   expect not words.contains("as it would have been")
 
   screen = player.press("l")
-  marked = grid.spots_where(spot => cell_at(screen, spot).ends_with("!"))
+  marked = grid.spots_where(spot => cell_at(screen, spot)[1] is '+' | '-')
   expect marked.map(spot => grid.label(spot)) == ["U8", "T9", "U9"]
   expect not words_on(screen + player.press("l")).contains("as it would have been")
 
