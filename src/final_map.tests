@@ -3,14 +3,17 @@ import ./species { Species }
 import ./terrain { Terrain }
 import ./verdict { Record }
 
-// The score sheet of a survey with 500 wild records and no colony of hers.
-fn sheet_after(wild_pulls: Size) -> List<Text> {
+// A survey with 500 wild records and no colony of hers, of an island that has one moss.
+fn survey_after(wild_pulls: Size) -> Verdict {
   var island = Island.new(Terrain.new(1))
   spot = grid.spots_where(each => island.has_room_for(:moss, each))[0]
   island.arrive(Seed { species: :moss, carrier: :wind, spot, year: 0 })
   records = List.filled(500, Record { species: :moss, is_her_doing: false })
-  outcome = Verdict.new(island, island, records, 0, List<Size>.filled(wild_pulls, 0))
+  Verdict.new(island, island, records, 0, List<Size>.filled(wild_pulls, 0))
+}
 
+fn sheet_after(wild_pulls: Size) -> List<Text> {
+  outcome = survey_after(wild_pulls)
   var session = ui.Session.new((80 - chart.columns - 1, grid.height))
   frame = session.render((edit provider) => with ui.View = edit provider { score_sheet(outcome) })
   frame.text().lines().map(line => "{line.trim()}")
@@ -40,4 +43,12 @@ test "the longest story fits in its two lines" {
   })
 
   expect frame.text().trim().ends_with("seeds.")
+}
+
+test "a count of one plant is in the singular" {
+  outcome = survey_after(0)
+  expect census(outcome, :blame)
+    == "1 plant lives here: 0 by waves, 1 by wind, 0 by birds, 0 by boots."
+  expect census(outcome, :untouched)
+    == "1 plant would live here: 0 by waves, 1 by wind, 0 by birds."
 }

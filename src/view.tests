@@ -1406,3 +1406,9 @@ test "after any game, no mark is both hers and wild, and the second map's key ex
 
   expect key_on(screen).contains("  {differences} spot")
 }
+
+test "one wild record is in the singular" {
+  var player = Player()
+  words = words_on(player.press("{to_sandwort_cleanly}\ry{"j\r\ry".repeat(7)}"))
+  expect words.contains(" 1 wild record 1 ") and words.contains(" Score 6 ")
+}
