@@ -32,7 +32,10 @@ pub fn show(trip: Expedition, edit final: Reveal) {
 
 fn score_sheet(outcome: Verdict) {
   ui.label(reputation(outcome.score(), outcome.her_plants(), outcome.wild_pulls()), style: heading)
-  score_line("{outcome.wild_records()} wild records", "{outcome.wild_records()}")
+  score_line(
+    outcome.wild_records().with_noun("wild record", "wild records"),
+    "{outcome.wild_records()}",
+  )
   score_line(
     "{outcome.wild_species()} wild species",
     "{outcome.wild_species() * verdict.points_per_species}",
@@ -116,15 +119,17 @@ fn plants_by(island: Island, carrier: Carrier) -> Size {
 }
 
 fn census(outcome: Verdict, page: Page) -> Text {
-  match page {
-    :blame | :notebook => tally(outcome.island, "live", Carrier.all)
-    :untouched => tally(outcome.untouched, "would live", [:waves, :wind, :birds])
+  if page is :untouched {
+    plants = outcome.untouched.plant_count().with_noun("plant", "plants")
+    "{plants} would live here: {shares(outcome.untouched, [:waves, :wind, :birds])}."
+  } else {
+    plants_live = outcome.island.plant_count().with_noun("plant lives", "plants live")
+    "{plants_live} here: {shares(outcome.island, Carrier.all)}."
   }
 }
 
-fn tally(island: Island, verb: Str, carriers: [Carrier]) -> Text {
-  shares = carriers.map(carrier => "{plants_by(island, carrier)} by {carrier.name}")
-  "{island.plant_count().with_noun("plant", "plants")} {verb} here: {shares.join(", ")}."
+fn shares(island: Island, carriers: [Carrier]) -> Text {
+  carriers.map(carrier => "{plants_by(island, carrier)} by {carrier.name}").join(", ")
 }
 
 fn story(final: Reveal) -> Text {
