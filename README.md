@@ -52,10 +52,13 @@ The proofs are about calls that return, so they don't rule out a crash. They tak
 - How often seeds cling, fall, spread and arrive, when storms strike, and which spots get richer. Waves and birds leave seeds only where they should, and a seed of yours changes nothing farther off than a step for each winter.
 - The shape of an island: all of it can be reached on foot, and salt falls off from the shore.
 - Which ground can be walked on, how many minutes each kind takes, and what you can glimpse.
-- That the same keys give the same score as before you could look ahead, by a few games whose scores are known, and how ground noted from beside reads and is drawn. Whole games are compared with a model of the notebook, entry by entry.
+- That the same keys give the same island, notebook and score as in earlier versions, by a few games whose results are known.
+- How an entry reads and is drawn. Whole games are compared with a model of the notebook, entry by entry, and the species named for bare ground with the real soil and salt. An old entry's words are tried for every soil and salt.
 - Counting the plants that you pulled, wild or of each colony, adding up the score, and that thoughtful cleaning beats both extremes, which automatic players check.
 - Which keys bring up a question or withdraw it, that `y` does answer it, how it's worded, and that it stays up through a resize. Random keys and resizes are compared with a model of those rules.
 - What the screen says when you examine or pull a plant or are refused, and that pulling doesn't give away whose the plant was. Whole games of examining and pulling are compared with a model, entry by entry and mark by mark.
+- That a refusal for time gives the right minutes, and sends you to the boat only with none left.
+- That the last screen's counts of plants, and the key of "Had you never come", agree with their maps, and that no mark means "yours" on one page and a wild plant on another. These are read back from the screen after random games.
 - The other keys, and everything on the screen. Tests play whole games, and compare the notebook's map, the warning, the final maps and the score sheet with what happened. They also check that no mark on the map has two meanings, and that nothing is drawn in the color of its background, in 16 colors or 256.
 
 ## What's checked as it runs
