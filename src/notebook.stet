@@ -9,7 +9,8 @@ pub type Origin = yours | wild
 pub data Entry { year: Int, soil: Soil, salt: Salt, plant: Species?, origin: Origin? = none }
 
 // The species that could grow on the entry's ground in `year`, as far as she can tell from it. Once
-// a winter has passed, the soil may be as noted or any richer.
+// a winter has passed, the soil may be any richer, so it may have risen to the least that a species
+// needs.
 pub fn Entry.prospects(self, year: Int) -> List<Species> {
   Species.all.filter(species => {
     soil = if year == @year { @soil } else { max(@soil, species.soil.0) }
