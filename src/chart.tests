@@ -1,50 +1,51 @@
 import extra/tui { Run }
-import ./helpers { invisible }
+import ./helpers/screen { cell_at, invisible }
 import ./island { Seed }
 import ./terrain { Terrain }
 
-fn drawn(trip: Expedition, side: Direction = :west) -> Frame {
+// A screen that has just a map, below the row for the title bar.
+fn screen_of(draw: fn(edit Frame)) -> Text {
   var frame = Frame.new((columns, grid.height))
-  draw_notebook(edit frame, trip, side)
-  frame
+  draw(edit frame)
+  "\n{frame.text()}"
 }
 
-fn text_at(frame: Frame, spot: Spot) -> Text {
-  frame.text().lines()[grid.row(spot)].pad_end(columns)[2 * grid.column(spot)..][..2]
+fn drawn(trip: Expedition, side: Direction = :west) -> Text {
+  screen_of((edit frame) => draw_notebook(edit frame, trip, side))
 }
 
 test "the boat lies off the chosen shore, until she lands" {
   side = each(Direction.all)
   var trip = Expedition.new(1)
   mooring = grid.beside(trip.landing(side), side) else panic("there's sea")
-  expect text_at(drawn(trip, side), mooring) == "\\/"
+  expect cell_at(drawn(trip, side), mooring) == "\\/"
 
   _ = trip.land(side)
-  expect text_at(drawn(trip, side), trip.landing(side)).starts_with("@")
-  expect not drawn(trip, side).text().contains("\\/")
+  expect cell_at(drawn(trip, side), trip.landing(side)).starts_with("@")
+  expect not drawn(trip, side).contains("\\/")
 }
 
 test "a plant is a question mark, then a capital, and in later years a small letter" {
   var trip = Expedition.new(3)
   spot = trip.landing(:east) - grid.width
-  expect text_at(drawn(trip), spot) == ", "  // It's too far inland to see from the boat.
+  expect cell_at(drawn(trip), spot) == ", "  // It's too far inland to see from the boat.
 
   _ = trip.land(:east)
-  expect text_at(drawn(trip), spot) == "? "
+  expect cell_at(drawn(trip), spot) == "? "
   _ = trip.walk(:north)
-  expect text_at(drawn(trip), spot) == "@S"
+  expect cell_at(drawn(trip), spot) == "@S"
   _ = trip.walk(:south)
-  expect text_at(drawn(trip), spot) == "S "
+  expect cell_at(drawn(trip), spot) == "S "
   trip.sail_home()
-  expect text_at(drawn(trip), spot) == "s "
+  expect cell_at(drawn(trip), spot) == "s "
 }
 
 test "bare ground shows its soil once she has stood on it" {
   var trip = Expedition.new(1)
-  expect text_at(drawn(trip), trip.landing(:west)) == ". "
+  expect cell_at(drawn(trip), trip.landing(:west)) == ". "
   _ = trip.land(:west)
   _ = trip.walk(:east)
-  expect text_at(drawn(trip), trip.landing(:west)) == ".1"
+  expect cell_at(drawn(trip), trip.landing(:west)) == ".1"
 }
 
 test "a plant that has taken the spot where her seed fell is only a capital if it's hers too" {
@@ -60,9 +61,7 @@ test "a plant that has taken the spot where her seed fell is only a capital if i
   )
   island.arrive(successor)
 
-  var frame = Frame.new((columns, grid.height))
-  draw_blame(edit frame, island, 0)
-  expect text_at(frame, spot) == expected
+  expect cell_at(screen_of((edit frame) => draw_blame(edit frame, island, 0)), spot) == expected
 }
 
 test "moss from an earlier summer can be seen in 16 colors" {
@@ -110,11 +109,10 @@ test "without color, the final map shows whether scurvy grass grows on a ledge" 
     each => island.terrain.ground(each) == :ledges and island.terrain.is_shore(each)
   )[0]
 
-  var bare = Frame.new((columns, grid.height)), grown = Frame.new((columns, grid.height))
-  draw_blame(edit bare, island, none)
+  bare = screen_of((edit frame) => draw_blame(edit frame, island, none))
   for _ in 0..2 { island.enrich(spot) }
   island.arrive(Seed { species: :scurvy_grass, carrier: :birds, spot, year: 4 })
-  draw_blame(edit grown, island, none)
+  grown = screen_of((edit frame) => draw_blame(edit frame, island, none))
   expect island.species_at(spot) == :scurvy_grass
-  expect text_at(grown, spot) != text_at(bare, spot)
+  expect cell_at(grown, spot) != cell_at(bare, spot)
 }

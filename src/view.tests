@@ -1,46 +1,20 @@
-// A Session runs the view with no terminal.
 import colors { ColorSupport }
 import crc
 import random
 import ./grid { Spot }
-import ./helpers { invisible }
+import ./helpers/player { Player, looks_the_same }
+import ./helpers/screen { cell_at, cells_named, info_on, invisible, key_on, spot_named, words_on }
+import ./helpers/walks {
+  any_arrow, down, escape, long_walk, pacing, right, to_her_moss, to_her_plantain, to_sandwort,
+  to_sandwort_cleanly, to_wild_moss, up,
+}
 import ./island { Colony, Island }
 import ./species { Carrier, Species }
 import ./winter
 
-type Player { app: App, session: ui.Session }
-
-fn Player.new(island_number: Int = 3, size: (Int, Int) = (80, 24)) -> Player {
-  Player { app: App.new(island_number), session: ui.Session.new(size) }
-}
-
-fn Player.frame_after(edit self, keys: Str) -> tui.Frame {
-  @session.send_keys(keys)
-  @session.render((edit provider) => with ui.View = edit provider { show(edit @app) })
-}
-
-// Returns the text on the screen after these keys.
-fn Player.press(edit self, keys: Str) -> Text { @frame_after(keys).text() }
-
-// Returns the text on the screen at this size.
-fn Player.resize(edit self, size: (Int, Int)) -> Text {
-  @session.resize(size)
-  @press("")
-}
-
-// The two characters that the map has for a spot.
-fn cell_at(screen: Str, spot: Spot) -> Text {
-  screen.lines()[1 + grid.row(spot)].pad_end(chart.columns)[2 * grid.column(spot)..][..2]
-}
-
 fn has_letter(screen: Str, spot: Spot) -> Bool {
   cell_at(screen, spot).bytes.any(byte => byte.is_letter())
 }
-
-const up = "\x1b[A"
-const down = "\x1b[B"
-const right = "\x1b[C"
-const escape = "\x1b"
 
 test "she lands, walks to a plant, records it and cleans her boots" {
   var player = Player()
@@ -72,9 +46,6 @@ test "sailing early needs a yes, and the notebook is kept" {
   screen = player.press("\ry")
   expect screen.contains("Summer 2 of 8") and screen.contains("V10, lava, 1965: soil 0")
 }
-
-// Steps east and west by turns. From the west shore of island 3, each step takes 20 minutes.
-fn pacing(steps: Size) -> Text { "lh".repeat(steps).first_bytes(steps) }
 
 test "when time has run out, she's still asked before sailing" {
   var player = Player()
@@ -127,19 +98,10 @@ test "a small window pauses the game" {
   expect player.press("\r").contains("You wade ashore")
 }
 
-// Takes the same walk in each of the eight summers.
-fn Player.finish(edit self, walk: Str) -> Text {
-  for _ in 0..8 { _ = @press("\r{walk}\ry") }
-
-  @press("")
-}
-
-const long_walk = "kkklllllllllllllllljjjjjhhhhhhhhhhhhhhhh"
-
 test "the final map marks each plant that she caused, and no other" {
   var player = Player(each(0..6))
   screen = player.finish(long_walk)
-  final = player.app.final else panic("the game is over")
+  final = player.last_screen()
   island = final.verdict.island
   expect screen.contains("The final map")
     and screen.contains("{final.verdict.her_plants()} by boots")
@@ -219,8 +181,6 @@ test "under any keys, nothing is cut off, and an entry is rewritten only under h
   }
 }
 
-fn any_arrow(edit rng: random.Rng) -> Str { rng.choice(["h", "j", "k", "l"]) else panic("four") }
-
 // What the screen said while she stood on a spot. Bare ground has no `letter`.
 data Sighting { line: Text, letter: Text }
 
@@ -233,7 +193,7 @@ test "the screen keeps what she saw at each spot, through every winter" {
       screen = player.press(if step == 0 { "" } else { any_arrow(edit rng) })
       here = player.app.focus()
       sightings[here] = Sighting {
-        line: entry_on(screen),
+        line: info_on(screen),
         letter: cell_at(screen, here)[1..].trim(),
       }
     }
@@ -293,17 +253,17 @@ test "seeds that fall where they can't grow leave the island as it would have be
 test "each of her colonies can be chosen, and then just its plants are starred" {
   var player = Player(each(0..6))
   var screen = player.finish(long_walk)
-  island = copy (player.app.final else panic("the game is over")).verdict.island
+  island = player.verdict().island
   next_key = each("j", down)
   var chosen = List<Size>()
   for _ in 0..island.arrivals.count(seed => seed.carrier == :boots) {
-    final = player.app.final else panic("the game is over")
+    final = player.last_screen()
     colony = final.blames[final.selected].colony
     founder = island.arrivals[colony]
     chosen.push_unique(colony)
 
     plants = island.plants.count(plant => plant == colony)
-    story = screen.words().list().join(" ")
+    story = words_on(screen)
     expect story.contains(
       "In {calendar(founder.year)} you carried a seed of {founder.species.title}"
     )
@@ -333,7 +293,7 @@ test "the second map shows the island without her, and marks where that differs"
   var player = Player(island_number)
   _ = player.finish(long_walk)
   screen = player.press("l")
-  real = (player.app.final else panic("the game is over")).verdict.island
+  real = player.verdict().island
   wild = winter.untouched(island_number, 12)
   for spot in grid.spots_where(spot => wild.terrain.is_land(spot)) {
     species = wild.species_at(spot)
@@ -353,7 +313,7 @@ const plain_question = "Quit? This survey will be lost. Press y for yes or n for
 
 test "in a small window, quitting needs a yes too, and the question wraps" {
   var player = Player(size: each((79, 24), (80, 23), (40, 10), (10, 10), (200, 1)))
-  expect player.press("q").words().list().join(" ") == plain_question
+  expect words_on(player.press("q")) == plain_question
   expect not player.session.has_quit()
   _ = player.press("y")
   expect player.session.has_quit()
@@ -441,7 +401,7 @@ test "the warning shows each species that she has trodden on since she cleaned h
       screen = player.press("{key}")
       letter = cell_at(screen, player.app.focus())[1..]
       if letter != " " { trodden.push_unique(letter) }
-      expect screen.lines()[7][chart.columns..].words().list().join("") == trodden.join("")
+      expect words_on(screen.lines()[7][chart.columns..]) == trodden.join(" ")
     }
 
     longest = max(longest, trodden.size)
@@ -453,8 +413,8 @@ test "the warning shows each species that she has trodden on since she cleaned h
 
 test "the last screen's numbers are those of the island and of her records" {
   var player = Player(each(0..6))
-  words = player.finish(long_walk).words().list().join(" ")
-  outcome = (player.app.final else panic("the game is over")).verdict
+  words = words_on(player.finish(long_walk))
+  outcome = player.verdict()
   founders = outcome.island.plants.filter_map(plant => outcome.island.arrivals[try plant])
   shares = Carrier.all.map(by => "{founders.count(seed => seed.carrier == by)} by {by.name}")
   expect words.contains("{founders.size} plants live here: {shares.join(", ")}.")
@@ -508,7 +468,7 @@ test "on land, the notebook's map and the final map have a letter just where the
   var player = Player(each(0..6))
   final_screen = player.finish(long_walk)
   notebook_screen = player.press("h")
-  island = (player.app.final else panic("the game is over")).verdict.island
+  island = player.verdict().island
   for spot in grid.spots_where(spot => island.terrain.is_land(spot)) {
     expect has_letter(final_screen, spot) == (island.plants[spot] is not none)
     expect has_letter(notebook_screen, spot)
@@ -631,19 +591,10 @@ test "questions that are asked and withdrawn at every step don't change how a ga
   expect wavering.app.trip.verdict() == steady.app.trip.verdict()
 }
 
-// The spot with a name such as F10.
-fn spot_named(name: Str) -> Spot { grid.spots_where(spot => grid.label(spot) == name)[0] }
-
-// The notebook's entry for the spot that the screen describes.
-fn entry_on(screen: Str) -> Text { screen.lines()[grid.height + 2].trim() }
-
-// She drops a seed of plantain on F10 in 1965, and comes back to it in 1966.
-const to_her_plantain = "\rll\ry\rll"
-
 test "she knows plantain as hers, and the map marks it in that summer and later ones" {
   var player = Player()
   var screen = player.press(to_her_plantain)
-  expect entry_on(screen) == "F10, ash, 1966: soil 1, salt 1, plantain, yours."
+  expect info_on(screen) == "F10, ash, 1966: soil 1, salt 1, plantain, yours."
   expect screen.contains("23h20 left") and cell_at(screen, spot_named("F10")) == "@P"
   expect cell_at(player.press("h"), spot_named("F10")) == "P!"
   expect cell_at(player.press("\ry"), spot_named("F10")) == "p!"
@@ -652,48 +603,25 @@ test "she knows plantain as hers, and the map marks it in that summer and later 
   expect cell_at(screen, spot_named("F10")) == "p!" and screen.contains("m! noted as yours")
 }
 
-// The words on the screen, wherever its lines break.
-fn words_on(screen: Str) -> Text { screen.words().list().join(" ") }
-
-fn looks_the_same(trip: Expedition, before: Expedition) -> Bool {
-  (trip.year, trip.place, trip.minutes_left, trip.slides_left)
-      == (before.year, before.place, before.minutes_left, before.slides_left)
-    and trip.notebook == before.notebook
-    and trip.boots == before.boots
-    and trip.glimpses == before.glimpses
-}
-
-// Presses a key that's refused, and sees that it says why, asks nothing and costs nothing.
-fn Player.check_refusal(edit self, key: Str, reason: Str) {
-  before = copy @app.trip
-  expect @press(key).contains(reason)
-  expect @app.mode is :playing and looks_the_same(@app.trip, before)
-}
-
-const to_wild_moss = "\rcllllllkl"  // at K9, in 1965
-
 test "examining a wild plant tells of its arrival, and she knows its colony where she stands" {
   var player = Player()
   var screen = player.press(to_wild_moss)
-  expect entry_on(screen) == "K9, crater rim, 1965: soil 0, salt 0, moss."
+  expect info_on(screen) == "K9, crater rim, 1965: soil 0, salt 0, moss."
   expect screen.contains("20h00 left") and screen.contains("3 slides")
 
   screen = player.press("x")
   expect screen.contains("This moss is wild. Its colony came by wind in 1963 to K9.")
   expect screen.contains("19h20 left") and screen.contains("2 slides")
-  expect entry_on(screen).ends_with("moss, wild.")
+  expect info_on(screen).ends_with("moss, wild.")
 
   screen = player.press("nh")
-  expect entry_on(screen).starts_with("J9") and entry_on(screen).ends_with("moss.")
+  expect info_on(screen).starts_with("J9") and info_on(screen).ends_with("moss.")
   screen = player.press("nh")
-  expect entry_on(screen).starts_with("J9") and entry_on(screen).ends_with("moss, wild.")
+  expect info_on(screen).starts_with("J9") and info_on(screen).ends_with("moss, wild.")
   expect cell_at(screen, spot_named("K9")) == "M "
   expect screen.contains("19h00 left") and screen.contains("2 slides")
   player.check_refusal("x", "You already know whose this plant is.")
 }
-
-// She carries moss from K9 to I9 in 1965, and comes back to it in 1966.
-const to_her_moss = "\rcllllllklhh\ry\rclllllk"
 
 test "examining her own plant tells where she picked up the seed, and nothing of other colonies" {
   var player = Player()
@@ -701,10 +629,10 @@ test "examining her own plant tells where she picked up the seed, and nothing of
   expect screen.contains(
     "This moss is yours. Its colony came on your boots in 1965, from K9 to I9."
   )
-  expect entry_on(screen).ends_with("moss, yours.") and screen.contains("20h20 left")
+  expect info_on(screen).ends_with("moss, yours.") and screen.contains("20h20 left")
 
   screen = player.press("l")
-  expect entry_on(screen).starts_with("J9") and entry_on(screen).ends_with("moss.")
+  expect info_on(screen).starts_with("J9") and info_on(screen).ends_with("moss.")
   expect cell_at(screen, spot_named("I9")) == "M!"
 
   screen = player.press("\ry")
@@ -721,12 +649,12 @@ test "she has three slides in a summer, however many she left in earlier ones" {
     ("kl", "H6", "cottongrass", "0 slides"),
   ] {
     screen = player.press("{walk}x")
-    expect entry_on(screen).starts_with(spot) and screen.contains("This {species} is wild.")
+    expect info_on(screen).starts_with(spot) and screen.contains("This {species} is wild.")
     expect words_on(screen).contains(slides)
   }
 
   screen = player.press("jjjl")
-  expect entry_on(screen).starts_with("I9") and entry_on(screen).ends_with("moss.")
+  expect info_on(screen).starts_with("I9") and info_on(screen).ends_with("moss.")
   expect screen.contains("17h00 left")
   player.check_refusal("x", "You have no slides left this summer.")
 }
@@ -738,8 +666,6 @@ test "x is refused on bare ground and on plantain" {
   _ = player.press("h")
   player.check_refusal("x", "There's no plant here.")
 }
-
-const to_sandwort = "l\rk"  // at V9, in 1965
 
 test "examining can take the summer's last 40 minutes, but not its last 20" {
   var player = Player()
@@ -756,7 +682,7 @@ test "a plant that she knows as hers is pulled at once" {
   var player = Player()
   var screen = player.press("{to_her_plantain}xp")
   expect screen.contains("You pull up the plantain.") and not screen.contains("Pull it up?")
-  expect entry_on(screen).starts_with("F10, ash, 1966: soil 1, salt 1, bare.")
+  expect info_on(screen).starts_with("F10, ash, 1966: soil 1, salt 1, bare.")
   expect screen.contains("23h00 left") and screen.contains("3 slides")
 
   player = Player()
@@ -772,8 +698,6 @@ test "she's asked before pulling an unknown plant, and isn't told whose it was" 
   expect screen.lines()[grid.height + 3].trim() == "You pull up the moss."
   expect not screen.contains("yours") and not screen.contains("wild")
 }
-
-const to_sandwort_cleanly = "l\rck"
 
 test "only a yes pulls an unknown plant, and its spot is then bare with no question mark" {
   var player = Player()
@@ -795,9 +719,9 @@ test "a seed off her boots can take a pulled plant's place, and its colony is un
   expect screen.contains("Pull it up?") and screen.contains("It's wild.")
 
   screen = player.press("y\ry\rcllllllk")
-  expect entry_on(screen).starts_with("J9") and entry_on(screen).ends_with("moss, wild.")
+  expect info_on(screen).starts_with("J9") and info_on(screen).ends_with("moss, wild.")
   screen = player.press("l")
-  expect entry_on(screen).starts_with("K9") and entry_on(screen).ends_with("moss.")
+  expect info_on(screen).starts_with("K9") and info_on(screen).ends_with("moss.")
   expect screen.contains("You kneel and record moss.") and screen.contains("3 records")
   expect player.press("x")
     .contains("This moss is yours. Its colony came on your boots in 1965, from K9 to K9.")
@@ -810,12 +734,12 @@ test "the question about pulling waits out a small window, and gives way to q" {
   _ = player.resize((70, 20))
   expect player.press(each("y", "n", escape)).contains("Enlarge")
   var screen = player.resize((80, 24))
-  expect screen.contains("Pull it up?") and entry_on(screen).ends_with("sandwort.")
+  expect screen.contains("Pull it up?") and info_on(screen).ends_with("sandwort.")
 
   screen = player.press("q")
   expect screen.contains("Quit?") and not screen.contains("Pull it up?")
   screen = player.press("npy")
-  expect entry_on(screen).starts_with("V9, ash, 1965: soil 1, salt 2, bare.")
+  expect info_on(screen).starts_with("V9, ash, 1965: soil 1, salt 2, bare.")
   expect screen.contains("0h00 left") and screen.contains("Island 3, 1965")
   expect screen.contains("The light is going.")
 }
@@ -832,13 +756,6 @@ test "x and p do nothing on the boat, in the help, in the notebook or on the fin
     each("", "{to_sandwort}\ry", "{to_sandwort}?", "{to_sandwort}n", "\r\ry".repeat(8))
   )
   expect player.press(each("x", "p", "py")) == screen
-}
-
-// Sails, and then lands in the west and sails at once in each summer that's left.
-fn Player.retire(edit self) -> Text {
-  _ = @press("\ry")
-  while @app.final is none { _ = @press("h\r\ry") }
-  @press("")
 }
 
 test "a colony that she pulled all of is listed, and costs nothing" {
@@ -936,7 +853,7 @@ fn Player.check_act(edit self, edit model: Botanist, key: Str) {
     screen = @press(key)
     expect screen.contains("It may be wild.") == (known == "")
     expect screen.contains("It's wild.") == (known == "wild")
-    expect entry_on(@press("y")).contains(", bare.") and @app.trip.minutes_left == minutes - 20
+    expect info_on(@press("y")).contains(", bare.") and @app.trip.minutes_left == minutes - 20
     model.island.wither(here)
     model.pulled.push(colony)
   }
@@ -968,7 +885,7 @@ test "what she's told, what she pulls and what it costs are as a model has them"
   // The model can't see her seeds fall, so it takes those that took root from a first game.
   var first = Player(island_number)
   for keys in summers { _ = first.press("\r{keys.replace("p", "py")}\ry") }
-  arrivals = copy (first.app.final else panic("the game is over")).verdict.island.arrivals
+  arrivals = first.verdict().island.arrivals
 
   var player = Player(island_number)
   var model = Botanist { island: winter.untouched(island_number, 2) }
@@ -992,7 +909,7 @@ test "what she's told, what she pulls and what it costs are as a model has them"
     winter.pass(edit model.island, winter.Weather { island_number, year }, seeds)
   }
 
-  final = copy (player.app.final else panic("the game is over"))
+  final = player.last_screen()
   outcome = final.verdict
   wild = model.pulled.count(colony => model.owner(colony) == "wild")
   expect outcome.island == model.island and 1 < wild < model.pulled.size
@@ -1008,27 +925,17 @@ test "what she's told, what she pulls and what it costs are as a model has them"
   }
 }
 
-// What the notebook says about the spot with a name such as F10.
-fn Player.entry(self, name: Str) -> Text { field_notes.entry_line(@app.trip, spot_named(name)) }
-
-fn Player.has_no_entry(self, name: Str) -> Bool { @entry(name).ends_with(": not visited.") }
-
-fn cells_named(screen: Str, names: [Str]) -> List<Text> {
-  names.map(name => cell_at(screen, spot_named(name)))
-}
-
 test "landing notes the bare land beside her, and the boat and the cursor note nothing" {
   var player = Player()
-  expect entry_on(player.press("n")) == "D10, sand: not visited."
-  expect entry_on(player.press("l")) == "E10, ash: not visited."
+  expect info_on(player.press("n")) == "D10, sand: not visited."
+  expect info_on(player.press("l")) == "E10, ash: not visited."
 
   screen = player.press("n\r")
-  expect entry_on(screen).starts_with("D10") and screen.contains("24h00 left")
+  expect info_on(screen).starts_with("D10") and screen.contains("24h00 left")
   expect cells_named(screen, ["D9", "D11", "E10"]) == [".1", ".1", ",1"]
-  expect entry_on(player.press("nl"))
-    == "E10, ash, 1965: soil 1, salt 2, bare. R S could grow here."
+  expect info_on(player.press("nl")) == "E10, ash, 1965: soil 1, salt 2, bare. R S could grow here."
   expect player.has_no_entry("E9") and player.has_no_entry("F10")
-  expect entry_on(player.press("hh")) == "C10, sea."
+  expect info_on(player.press("hh")) == "C10, sea."
   expect player.app.trip.notebook.entries[spot_named("C10")] is none
 }
 
@@ -1055,12 +962,12 @@ test "a plant beside her stays a question mark until she stands on it" {
 test "looking leaves her boots clean, and reaches just one step even from the crater rim" {
   var player = Player()
   screen = player.press("\rcllllll")
-  expect entry_on(screen).starts_with("J10") and screen.contains("21h00 left")
+  expect info_on(screen).starts_with("J10") and screen.contains("21h00 left")
   expect cells_named(screen, ["K10", "J9"]) == ["^0", "? "]
   expect player.entry("K10").ends_with("soil 0, salt 0, bare. M could grow here.")
   expect screen.contains("0 records") and screen.contains("Your boots are clean")
 
-  expect entry_on(player.press("l")).starts_with("K10, crater rim")
+  expect info_on(player.press("l")).starts_with("K10, crater rim")
   expect not player.has_no_entry("L10")
     and player.has_no_entry("M10")
     and player.has_no_entry("L11")
@@ -1069,7 +976,7 @@ test "looking leaves her boots clean, and reaches just one step even from the cr
 test "the summer's last step notes the ground ahead, and a refused one doesn't" {
   var player = Player()
   screen = player.press("\r{pacing(70)}ll")
-  expect entry_on(screen).starts_with("F10") and screen.contains("0h00 left")
+  expect info_on(screen).starts_with("F10") and screen.contains("0h00 left")
   expect player.entry("G10").contains("1965: soil 1, salt 1, bare.")
   player.check_refusal("l", "There isn't time for that.")
   expect player.has_no_entry("H10")
@@ -1137,20 +1044,6 @@ test "the help says that she notes the ground beside her" {
   expect words_on(player.press("?")).contains("You also note bare ground beside you")
 }
 
-// Plays all eight summers by keys that the island's number decides.
-fn Player.play_at_random(edit self) {
-  var rng = random.new(@app.trip.island_number)
-  acts = ["", "", "", "c", "x", "py"]
-  for _ in 0..8 {
-    var keys = "{any_arrow(edit rng)}\r"
-    for _ in 0..12 {
-      keys.add("{any_arrow(edit rng).repeat(3)}{acts[rng.below(acts.size)]}")
-    }
-
-    _ = @press("{keys}\ry")
-  }
-}
-
 // These change only if the game itself does, and never with what the screen says of it.
 test "the same keys give the same island, notebook and score as they always have" {
   (island_number, island_sum, notebook_sum, score) = each(
@@ -1160,7 +1053,7 @@ test "the same keys give the same island, notebook and score as they always have
   )
   var player = Player(island_number)
   player.play_at_random()
-  outcome = player.app.trip.verdict() else panic("the game is over")
+  outcome = player.verdict()
   island = "{outcome.island.soils} {outcome.island.plants} {outcome.island.arrivals}"
   expect Int(crc.crc32(0, island)) == island_sum
   expect Int(crc.crc32(0, "{player.app.trip.notebook.entries}")) == notebook_sum
@@ -1170,57 +1063,51 @@ test "the same keys give the same island, notebook and score as they always have
 test "an old entry for bare ground warns of what richer soil would suit" {
   var player = Player(4)
   _ = player.press("\rl\ry\r\ry\rl")
-  expect entry_on(player.press("nl"))
+  expect info_on(player.press("nl"))
     == "E10, gull ledges, 1965: soil 0, salt 1, bare. Suited M; if richer, L C W G P."
-  expect entry_on(player.press("nl"))
+  expect info_on(player.press("nl"))
     == "E10, gull ledges, 1967: soil 1, salt 1, bare. M C P could grow here."
 }
 
 test "on the boat, last summer's entries are old too, and may have suited nothing" {
   var player = Player()
   _ = player.press("\r\ryl\r\ry")
-  expect entry_on(player.press("nh"))
+  expect info_on(player.press("nh"))
     == "U10, lava, 1966: soil 0, salt 2, bare. Suited none; if richer, R S L V G."
-  expect entry_on(player.press("nhnk"))
+  expect info_on(player.press("nhnk"))
     == "D9, sand, 1965: soil 1, salt 3, bare. Suited R S; if richer, L V."
 }
 
 test "a dead plant stays as noted until she stands there, and rich ground has no second list" {
   var player = Player(4)
-  expect entry_on(player.press("k\rl")).ends_with("sea rocket.")
+  expect info_on(player.press("k\rl")).ends_with("sea rocket.")
   expect cell_at(player.press("\ry\r"), spot_named("O3")) == "r "
-  expect entry_on(player.press("l"))
+  expect info_on(player.press("l"))
     == "O3, sand, 1966: soil 4, salt 3, bare. S L V could grow here."
-  expect entry_on(player.press("\rynl")) == "O3, sand, 1966: soil 4, salt 3, bare. Suited S L V."
+  expect info_on(player.press("\rynl")) == "O3, sand, 1966: soil 4, salt 3, bare. Suited S L V."
 }
 
 test "the longest entry fills the screen's 80 columns, and isn't cut off" {
   var player = Player(4)
-  expect entry_on(player.press("\rl\rynl"))
+  expect info_on(player.press("\rl\rynl"))
     == "D10, gull ledges, 1965: soil 0, salt 2, bare. Suited none; if richer, R S L V G."
 }
-
-// The line under the last screen's key, which counts the plants.
-fn count_on(screen: Str) -> Text { screen.lines()[grid.height + 2].trim() }
-
-// She goes two east in 1965 and 1966, and stays on the beach after that.
-fn Player.sow_twice(edit self) -> Text { @press("{"\rll\ry".repeat(2)}{"\r\ry".repeat(6)}") }
 
 test "the island without her has its own count of plants, and the other pages have the real one" {
   var player = Player()
   real = "106 plants live here: 27 by waves, 47 by wind, 18 by birds, 14 by boots."
   screen = player.sow_twice()
-  expect count_on(screen) == real and words_on(screen).contains(" Score -21 ")
-  expect count_on(player.press("l"))
+  expect info_on(screen) == real and words_on(screen).contains(" Score -21 ")
+  expect info_on(player.press("l"))
     == "96 plants would live here: 26 by waves, 52 by wind, 18 by birds."
-  expect count_on(player.press("l")) == real
+  expect info_on(player.press("l")) == real
 }
 
 test "she's blamed by descent, even where the same species would have grown anyway" {
   var player = Player(121)
   words = words_on(player.finish("llll"))
   expect words.contains(" 16 plants of yours -32 ") and words.contains(" Score -19 ")
-  expect count_on(player.press("l"))
+  expect info_on(player.press("l"))
     == "73 plants would live here: 12 by waves, 40 by wind, 21 by birds."
 }
 
@@ -1251,13 +1138,13 @@ test "after any game, each island's count is that of the plants on its map" (isl
   })
 
   real_count = "{real.size} plants live here: {shares_of(real, Carrier.all)}."
-  expect count_on(screen) == real_count
+  expect info_on(screen) == real_count
 
   screen = player.press("l")
   wild = player.marks_on(screen).filter_map(mark => species_in(mark)?.carrier)
-  expect count_on(screen)
+  expect info_on(screen)
     == "{wild.size} plants would live here: {shares_of(wild, [:waves, :wind, :birds])}."
-  expect count_on(player.press("l")) == real_count
+  expect info_on(player.press("l")) == real_count
 }
 
 test "a cleaning that she has no time for says what it takes, and she can still walk" {
@@ -1265,13 +1152,13 @@ test "a cleaning that she has no time for says what it takes, and she can still 
   expect player.press("\r{pacing(70)}").contains("0h40 left")
   player.check_refusal("c", "That takes 60 minutes, and you have 40 left.")
   expect not player.press("").contains("boat")
-  expect entry_on(player.press("l")).starts_with("E10")
+  expect info_on(player.press("l")).starts_with("E10")
 }
 
 test "she's sent to the boat only once she has no time left" {
   var player = Player()
   screen = player.press("{to_sandwort}{"kj".repeat(35)}")
-  expect entry_on(screen).starts_with("V9") and screen.contains("0h20 left")
+  expect info_on(screen).starts_with("V9") and screen.contains("0h20 left")
   player.check_refusal(each("x", "j"), "That takes 40 minutes, and you have 20 left.")
 
   expect player.press("py").contains("0h00 left")
@@ -1341,9 +1228,6 @@ test "whatever she tries in a summer's last hour, she's sent to the boat only wi
   expect refusals.size == 1 + 2 + 3 + 2 + 1
 }
 
-// The line under the last screen's map, which has the page's title and its key.
-fn key_on(screen: Str) -> Text { screen.lines()[grid.height + 1].trim() }
-
 const untouched_key = "Had you never come  m  same  M+ would grow  -- would be bare"
 
 test "the island without her shows what would grow and what would be bare, and its key has both" {
@@ -1375,7 +1259,7 @@ test "after any game, no mark is both hers and wild, and the second map's key ex
   var player = Player(island_number)
   player.play_at_random()
   (final_screen, screen, notebook_screen) = (player.press(""), player.press("l"), player.press("l"))
-  outcome = player.app.trip.verdict() else panic("the game is over")
+  outcome = player.verdict()
 
   // Whether each mark is on a plant of hers, on whichever page. The notebook doesn't always say.
   var is_hers = Map<Text, Bool>(), differences = 0
