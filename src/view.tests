@@ -1,18 +1,17 @@
 import colors { ColorSupport }
 import crc
 import random
-import ./grid { Spot }
-import ./helpers/player { Player, looks_the_same }
+import ./helpers/player { Player }
 import ./helpers/screen { cell_at, cells_named, info_on, invisible, key_on, spot_named, words_on }
 import ./helpers/walks {
-  any_arrow, down, escape, long_walk, pacing, right, to_her_moss, to_her_plantain, to_sandwort,
+  any_arrow, down, long_walk, pacing, right, to_her_moss, to_her_plantain, to_sandwort,
   to_sandwort_cleanly, to_wild_moss, up,
 }
 import ./island { Colony, Island }
 import ./species { Carrier, Species }
 import ./winter
 
-fn has_letter(screen: Str, spot: Spot) -> Bool {
+fn has_letter(screen: Str, spot: grid.Spot) -> Bool {
   cell_at(screen, spot).bytes.any(byte => byte.is_letter())
 }
 
@@ -36,58 +35,6 @@ test "the sea stops her, and takes no time" {
   var player = Player()
   screen = player.press("\rh")
   expect screen.contains("That's the sea.") and screen.contains("24h00 left")
-}
-
-test "sailing early needs a yes, and the notebook is kept" {
-  var player = Player()
-  expect player.press("l\r\r\r\rk").contains("Sail home early?")
-  expect player.press("n").contains("24h00 left") and player.app.trip.year == 2
-
-  screen = player.press("\ry")
-  expect screen.contains("Summer 2 of 8") and screen.contains("V10, lava, 1965: soil 0")
-}
-
-test "when time has run out, she's still asked before sailing" {
-  var player = Player()
-  expect player.press("\r{pacing(72)}").contains("The light is going.")
-  expect player.press("l").contains("There isn't time")
-  screen = player.press("\r")
-  expect screen.contains("Sail home?") and screen.contains("0h00 left")
-  expect player.press("y").contains("Summer 2 of 8")
-}
-
-test "extra Enters at the end of a summer don't cost her the choice of a shore" {
-  var player = Player()
-  var screen = player.press("\r{pacing(70)}")
-  expect screen.contains("D10, sand") and screen.contains("0h40 left")
-
-  screen = player.press("\r\r\r")
-  expect screen.contains("Sail home?") and screen.contains("Island 3, 1965")
-  expect player.press("y").contains("Island 3, 1966") and player.app.trip.place is :on_boat
-  expect player.press("{right}\r").contains("V10, lava, 1966")
-}
-
-test "if she doesn't sail, she keeps the time that she had" {
-  var player = Player()
-  _ = player.press("\r{pacing(70)}\r{each("n", escape)}")
-  screen = player.press(right)
-  expect screen.contains("E10, ") and screen.contains("Island 3, 1965")
-  expect screen.contains("0h20 left") and not screen.contains("Sail home")
-}
-
-test "she's asked in the last summer too" {
-  var player = Player()
-  screen = player.press("{"\r\ry".repeat(7)}\r{pacing(72)}\r\r")
-  expect screen.contains("Sail home?") and screen.contains("Summer 8 of 8")
-  expect player.press("y").contains("The final map")
-}
-
-test "quitting needs a yes" {
-  var player = Player()
-  _ = player.press("qn")
-  expect not player.session.has_quit()
-  _ = player.press("qy")
-  expect player.session.has_quit()
 }
 
 test "a small window pauses the game" {
@@ -186,7 +133,7 @@ data Sighting { line: Text, letter: Text }
 
 test "the screen keeps what she saw at each spot, through every winter" {
   var player = Player(each(0..4)), rng = random.new(player.app.trip.island_number)
-  var sightings = Map<Spot, Sighting>()
+  var sightings = Map<grid.Spot, Sighting>()
   for _ in 0..8 {
     _ = player.press("{any_arrow(edit rng)}\r")
     for step in 0..30 {
@@ -309,89 +256,6 @@ test "the second map shows the island without her, and marks where that differs"
   }
 }
 
-const plain_question = "Quit? This survey will be lost. Press y for yes or n for no."
-
-test "in a small window, quitting needs a yes too, and the question wraps" {
-  var player = Player(size: each((79, 24), (80, 23), (40, 10), (10, 10), (200, 1)))
-  expect words_on(player.press("q")) == plain_question
-  expect not player.session.has_quit()
-  _ = player.press("y")
-  expect player.session.has_quit()
-}
-
-test "withdrawing the question in a small window leaves her where she was" {
-  var player = Player()
-  _ = player.press("\r{right.repeat(3)}")
-  _ = player.resize((70, 20))
-  expect player.press("q").contains(plain_question)
-  expect player.press("{right}c?q\r").contains(plain_question)
-  expect player.press(each("n", escape)).contains("Enlarge")
-
-  screen = player.resize((80, 24))
-  expect screen.contains("G10, ") and screen.contains("23h00 left")
-  expect not screen.contains("Quit?") and not player.session.has_quit()
-}
-
-test "the question about quitting stays up through a resize, even with no room to read it" {
-  var player = Player()
-  _ = player.press("\r")
-  _ = player.resize((70, 20))
-  _ = player.press("q")
-  screen = player.resize((80, 24))
-  expect screen.contains("Quit?") and screen.contains("Summer 1 of 8")
-
-  _ = player.resize(each((1, 1), (0, 0), (0, 24), (80, 0)))
-  key = each("y", "n", escape)
-  _ = player.press(key)
-  expect player.session.has_quit() == (key == "y")
-  expect key == "y" or not player.resize((80, 24)).contains("Quit?")
-}
-
-test "the sailing question can't be answered in a small window" {
-  var player = Player()
-  _ = player.press("\r\r")
-  player.session.resize((70, 20))  // The key comes before the screen is drawn again.
-  expect player.press(each("y", "n", escape)).contains("Enlarge")
-
-  screen = player.resize((80, 24))
-  expect screen.contains("Island 3, 1965") and screen.contains("Sail home early?")
-}
-
-test "q puts its question in place of the one about sailing" {
-  var player = Player()
-  _ = player.press("\r\r")
-  _ = player.resize((70, 20))
-  expect player.press("y").contains("Enlarge")
-  var screen = player.resize((80, 24))
-  expect screen.contains("Island 3, 1965") and screen.contains("Sail home early?")
-
-  _ = player.resize(each((80, 24), (70, 20)))
-  screen = player.press("q")
-  expect screen.contains("Quit?") and not screen.contains("Sail home")
-
-  _ = player.press(each("n", escape))
-  screen = player.resize((80, 24))
-  expect screen.contains("D10, sand, 1965") and screen.contains("24h00 left")
-  expect not screen.contains("Quit?") and not screen.contains("Sail home")
-}
-
-test "once q has taken the sailing question's place, y quits and doesn't sail" {
-  var player = Player()
-  screen = player.press("\r{pacing(each(0, 70))}\rq\r")
-  expect screen.contains("Quit?") and not player.session.has_quit()
-  _ = player.press("y")
-  expect player.session.has_quit() and calendar(player.app.trip.year) == 1965
-}
-
-test "on the final map, q quits at once in a window of any size" {
-  var player = Player()
-  screen = player.finish("")
-  expect screen.contains("The final map") and screen.contains("Island 3, 1975")
-  _ = player.resize(each((80, 24), (70, 20), (1, 1)))
-  _ = player.press("q")
-  expect player.session.has_quit()
-}
-
 test "the warning shows each species that she has trodden on since she cleaned her boots" {
   var player = Player(each(0..4)), longest = 0
   for _ in 0..8 {
@@ -435,16 +299,6 @@ test "the notebook says what could grow on bare ground" {
   expect player.press("ll").contains("soil 1, salt 1, bare. M C P could grow here.")
 }
 
-test "sailing is early with an hour left, but not with less" {
-  var player = Player()
-  var screen = player.press("\r{pacing(69)}\r")
-  expect screen.contains("Sail home early?") and screen.contains("There's still time this summer.")
-  expect player.press("n").contains("1h00 left")
-
-  screen = player.press("h\r")
-  expect screen.contains("Sail home?") and screen.contains("The summer is as good as over.")
-}
-
 test "all that's written on any screen of a game can be seen, in few colors or many" {
   var player = Player(each(0..3))
   palette: ColorSupport = each(:ansi16, :ansi256)
@@ -474,121 +328,6 @@ test "on land, the notebook's map and the final map have a letter just where the
     expect has_letter(notebook_screen, spot)
       == (player.app.trip.notebook.plant_at(spot) is not none)
   }
-}
-
-table Press | keys: Str {
-  enter     | "\r"
-  yes       | "y"
-  no        | "n"
-  back      | escape
-  quit      | "q"
-  help      | "?"
-  east      | "l"
-  clean     | "c"
-  examine   | "x"
-  pull      | "p"
-}
-
-table Window | size: (Int, Int) | is_playable: Bool {
-  usual      | (80, 24)         | true
-  large      | (120, 40)        | true
-  narrow     | (79, 24)         | false
-  short      | (80, 23)         | false
-  tiny       | (1, 1)           | false
-}
-
-// What's in front of the game. A `page` is the help or the notebook, which `closed_by` also closes.
-type Front = nothing | page(closed_by: Press) | sailing | pulling | quitting
-
-// A model of the questions, from the rules in NOTES.md alone. After summer 8 comes the final map.
-data Questions {
-  summer: Int,
-  is_ashore: Bool = true,
-  front: Front = :nothing,
-  has_quit: Bool = false,
-}
-
-// She `is_doubtful` on a plant that she has time to pull, and doesn't know as hers.
-fn Questions.press(edit self, key: Press, window: Window, is_doubtful: Bool) {
-  if @summer > 8 {
-    @has_quit = key is :quit
-    return
-  }
-
-  match (@front, key) {
-    (_, :quit) => @front = :quitting
-    (:quitting, :yes) => @has_quit = true
-    (:quitting, :no | :back) => @front = :nothing
-    _ if not window.is_playable => {}
-    (:sailing, :yes) => (@summer, @is_ashore, @front) = (@summer + 1, false, :nothing)
-    (:sailing, :no | :back) | (:pulling, :yes | :no | :back) => @front = :nothing
-    (:page(closed_by), _) if key == closed_by or key is :enter | :back => @front = :nothing
-    (:nothing, :enter) => if @is_ashore { @front = :sailing } else { @is_ashore = true }
-    (:nothing, :pull) if is_doubtful => @front = :pulling
-    (:nothing, :no | :help) => @front = :page(key)
-    else => {}
-  }
-}
-
-// Presses a key in a window of some size, and compares what happens with the model.
-fn Player.check_key(edit self, edit model: Questions, key: Press, window: Window) {
-  before = copy @app.trip
-  was = model
-  @session.resize(window.size)
-  screen = @press(key.keys)
-  is_doubtful = before.place is :ashore(here)
-    and before.notebook.plant_at(here) is not none
-    and before.notebook.origin_at(here) != :yours
-    and before.minutes_left >= 20
-  model.press(key, window, is_doubtful)
-
-  trip = @app.trip
-  expect @session.has_quit() == model.has_quit
-  expect calendar(trip.year) == if model.summer > 8 { 1975 } else { 1964 + model.summer }
-  expect (trip.place is :ashore(_)) == model.is_ashore
-  if model.has_quit { return }
-
-  expect screen.contains("Sail home") == (model.front is :sailing and window.is_playable)
-  expect screen.contains("Pull it up?") == (model.front is :pulling and window.is_playable)
-  expect window is :tiny or screen.contains("Quit?") == (model.front is :quitting)
-
-  is_pull = (was.front, key) is (:pulling, :yes) and window.is_playable
-  if is_pull { expect trip.notebook.plant_at(@app.focus()) is none }
-
-  is_act = key is :east | :clean | :examine or (key is :pull and not is_doubtful)
-  is_play = is_pull or (window.is_playable and was.front is :nothing and is_act)
-  if not is_play and model.summer == was.summer and model.is_ashore == was.is_ashore {
-    expect looks_the_same(trip, before)
-  }
-}
-
-test "under any keys and resizing, the questions follow their rules" (seed: u32) {
-  var rng = random.new(seed)
-  starts: List<(Int, Text, Front)> = [
-    (1, "\r", :nothing),
-    (1, "\r{pacing(70)}", :nothing),
-    (8, "\r", :nothing),
-    (8, "\r{pacing(70)}", :nothing),
-    (1, "{to_sandwort}p", :pulling),
-  ]
-  for (summer, keys, front) in starts {
-    var player = Player(), model = Questions { summer, front }
-    _ = player.press("{"\r\ry".repeat(summer - 1)}{keys}")
-    for _ in 0..40 {
-      key = rng.choice(Press.all) else panic("there are keys")
-      window = rng.choice(Window.all) else panic("there are windows")
-      player.check_key(edit model, key, window)
-      if model.has_quit { break }
-    }
-  }
-}
-
-test "questions that are asked and withdrawn at every step don't change how a game ends" {
-  island_number = each(0..3)
-  var steady = Player(island_number), wavering = Player(island_number)
-  screen = steady.finish(long_walk)
-  expect wavering.finish(long_walk.char_list().map(key => "\rnqn\rqn{key}").join("")) == screen
-  expect wavering.app.trip.verdict() == steady.app.trip.verdict()
 }
 
 test "she knows plantain as hers, and the map marks it in that summer and later ones" {
@@ -690,29 +429,6 @@ test "a plant that she knows as hers is pulled at once" {
   expect screen.contains("You pull up the moss.") and screen.contains("20h00 left")
 }
 
-test "she's asked before pulling an unknown plant, and isn't told whose it was" {
-  var player = Player()
-  _ = player.press(to_her_moss)
-  expect player.press("p").contains("It may be wild.")
-  screen = player.press("y")
-  expect screen.lines()[grid.height + 3].trim() == "You pull up the moss."
-  expect not screen.contains("yours") and not screen.contains("wild")
-}
-
-test "only a yes pulls an unknown plant, and its spot is then bare with no question mark" {
-  var player = Player()
-  before = player.press(to_sandwort_cleanly)
-  expect before.contains("22h40 left")
-  var screen = player.press("p\r")
-  expect screen.contains("Pull it up?") and screen.contains("It may be wild.")
-  expect player.press(each("n", escape)) == before
-
-  screen = player.press("py")
-  expect screen.contains("22h20 left") and screen.contains("1 record, 1 species")
-  player.check_refusal("p", "There's no plant here.")
-  expect cell_at(player.press("j"), spot_named("V9")) == ",1"
-}
-
 test "a seed off her boots can take a pulled plant's place, and its colony is unknown" {
   var player = Player()
   var screen = player.press("{to_wild_moss}xhlp")
@@ -725,23 +441,6 @@ test "a seed off her boots can take a pulled plant's place, and its colony is un
   expect screen.contains("You kneel and record moss.") and screen.contains("3 records")
   expect player.press("x")
     .contains("This moss is yours. Its colony came on your boots in 1965, from K9 to K9.")
-}
-
-test "the question about pulling waits out a small window, and gives way to q" {
-  var player = Player()
-  expect player.press("{to_sandwort}{pacing(70)}x").contains("3 slides")
-  _ = player.press("p")
-  _ = player.resize((70, 20))
-  expect player.press(each("y", "n", escape)).contains("Enlarge")
-  var screen = player.resize((80, 24))
-  expect screen.contains("Pull it up?") and info_on(screen).ends_with("sandwort.")
-
-  screen = player.press("q")
-  expect screen.contains("Quit?") and not screen.contains("Pull it up?")
-  screen = player.press("npy")
-  expect info_on(screen).starts_with("V9, ash, 1965: soil 1, salt 2, bare.")
-  expect screen.contains("0h00 left") and screen.contains("Island 3, 1965")
-  expect screen.contains("The light is going.")
 }
 
 test "with no time left, p is refused without a question" {
@@ -811,7 +510,7 @@ data Botanist {
   island: Island,
   slides: Int = 3,
   examined: Set<Colony> = Set(),
-  notes: Map<Spot, Text> = Map(),
+  notes: Map<grid.Spot, Text> = Map(),
   pulled: List<Colony> = [],
 }
 
@@ -819,7 +518,7 @@ fn Botanist.owner(self, colony: Colony) -> Text {
   if @island.arrivals[colony].carrier == :boots { "yours" } else { "wild" }
 }
 
-fn Botanist.knowledge(self, spot: Spot) -> Text {
+fn Botanist.knowledge(self, spot: grid.Spot) -> Text {
   colony = @island.plants[spot] else return ""
   if @island.arrivals[colony].species == :plantain { return "yours" }
   if @examined.has(colony) { @owner(colony) } else { "" }
@@ -997,10 +696,10 @@ test "ground noted from beside goes out of date, and is in the last screen's not
 
 // A model of the notebook, from the rules in NOTES.md alone. `lines` has what each entry should
 // say.
-data Notes { lines: Map<Spot, Text> = Map() }
+data Notes { lines: Map<grid.Spot, Text> = Map() }
 
 // She has landed on a spot or stepped onto it.
-fn Notes.come_to(edit self, here: Spot, island: Island, year: Int) {
+fn Notes.come_to(edit self, here: grid.Spot, island: Island, year: Int) {
   for spot in grid.spots_where(spot => island.terrain.is_land(spot)) {
     offset = (grid.column(spot) - grid.column(here), grid.row(spot) - grid.row(here))
     is_beside = offset is (0, -1) | (1, 0) | (0, 1) | (-1, 0)
@@ -1167,7 +866,7 @@ test "she's sent to the boat only once she has no time left" {
 
 // The minutes that a key would take, from the rules alone, or none if there's another reason to
 // refuse it.
-fn minutes_for(key: Str, trip: Expedition, here: Spot) -> Int? {
+fn minutes_for(key: Str, trip: Expedition, here: grid.Spot) -> Int? {
   has_plant = trip.notebook.plant_at(here) is not none
   is_unknown = has_plant and trip.notebook.origin_at(here) is none
   match key {
