@@ -1,0 +1,75 @@
+// Landing, walking, recording plants and cleaning her boots, summer after summer.
+import crc
+import random
+import ../chart
+import ../helpers/player { Player }
+import ../helpers/screen { cell_at, words_on }
+import ../helpers/walks { any_arrow, long_walk, right, up }
+
+test "she lands, walks to a plant, records it and cleans her boots" {
+  var player = Player()
+  expect player.press("").contains("Summer 1 of 8")
+  expect player.press("{right}\r").contains("You wade ashore")
+
+  var screen = player.press(each(up, "k", "w"))
+  expect screen.contains("A first for the island: sandwort!")
+    and screen.contains("1 record, 1 species")
+  expect screen.contains("V9, ash, 1965: soil 1, salt 2, sandwort.")
+  expect screen.contains("Day 1, 09:20   23h40 left") and screen.contains("Your boots may carry")
+
+  screen = player.press("c")
+  expect screen.contains("Your boots are clean") and screen.contains("Day 1, 10:20")
+  expect player.press("c").contains("clean already")
+}
+
+test "the warning shows each species that she has trodden on since she cleaned her boots" {
+  var player = Player(each(0..4)), longest = 0
+  for _ in 0..8 {
+    var trodden: List<Text> = ["P"]
+    _ = player.press("")
+    for key in "\r{long_walk}".chars {
+      screen = player.press("{key}")
+      letter = cell_at(screen, player.app.focus())[1..]
+      if letter != " " { trodden.push_unique(letter) }
+      expect words_on(screen.lines()[7][chart.columns..]) == trodden.join(" ")
+    }
+
+    longest = max(longest, trodden.size)
+    _ = player.press("\ry")
+  }
+
+  expect longest > 2
+}
+
+test "a player who only steps when the screen says that her boots are clean drops nothing" {
+  var player = Player(each(0..4)), rng = random.new(player.app.trip.island_number)
+  for _ in 0..8 {
+    var screen = player.press("{any_arrow(edit rng)}\r")
+    for _ in 0..40 {
+      is_clean = screen.contains("Your boots are clean")
+      expect is_clean != screen.contains("Your boots may carry")
+      screen = player.press(if is_clean { any_arrow(edit rng) } else { "c" })
+    }
+
+    _ = player.press("\ry")
+  }
+
+  expect player.press("").contains("Not one seed fell") and player.app.trip.record_count() > 0
+  expect player.press("l").contains("  0 spots differ")
+}
+
+// These change only if the game itself does, and never with what the screen says of it.
+test "the same keys give the same island, notebook and score as they always have" {
+  (island_number, island_sum, notebook_sum, score) = each(
+    (3, 150038314, 3473703007, 1),
+    (4, 3948565950, 788363107, -10),
+    (121, 2746970244, 1236229890, -9),
+  )
+  var player = Player(island_number)
+  player.play_at_random()
+  outcome = player.verdict()
+  island = "{outcome.island.soils} {outcome.island.plants} {outcome.island.arrivals}"
+  expect Int(crc.crc32(0, island)) == island_sum
+  expect Int(crc.crc32(0, "{player.app.trip.notebook.entries}")) == notebook_sum
+  expect outcome.score() == score
+}
