@@ -1,7 +1,7 @@
 // The window, the key line, the help and the colors. The game itself is played in play/.
 import colors { ColorSupport }
 import ./helpers/player { Player }
-import ./helpers/screen { invisible, words_on }
+import ./helpers/screen { invisible, key_on, words_on }
 import ./helpers/walks { long_walk }
 
 test "a small window pauses the game" {
@@ -10,6 +10,19 @@ test "a small window pauses the game" {
   player.session.resize((120, 40))
   _ = player.press("")
   expect player.press("\r").contains("You wade ashore")
+}
+
+test "in a larger window, the game is the same size, and in the middle" {
+  var smallest = Player(), large = Player(size: (100, 30))
+  game = smallest.press("").lines().map(line => "{" ".repeat(10)}{line}")
+  expect game.size == 24
+  expect large.press("").trim_end() == "\n\n\n{game.join("\n")}"
+}
+
+test "the line under the map gives each ground's mark and minutes" {
+  var player = Player()
+  expect key_on(player.press(""))
+    == "?  a plant  .  sand 20m  ,  ash 20m  #  lava 40m  ^  crater 40m  =  ledges 40m"
 }
 
 test "the key line and the help cover examining and pulling" {

@@ -25,6 +25,11 @@ pub fn key_on(screen: Str) -> Text { screen.lines()[grid.height + 1].trim() }
 // The line under the key, which has a notebook entry or, on the last screen, the count of plants.
 pub fn info_on(screen: Str) -> Text { screen.lines()[grid.height + 2].trim() }
 
+// The message, which has the two lines above the keys.
+pub fn message_on(screen: Str) -> Text {
+  words_on(screen.lines()[grid.height + 3..][..2].join(" "))
+}
+
 // A style as a terminal gets it, with the nearest colors that it has.
 fn as_sent(style: Style, palette: ColorSupport) -> Style {
   (start, _) = tui.format_runs([Run { text: "x", style }], palette).cut('m')

@@ -3,6 +3,7 @@ import random
 
 pub const up = "\x1b[A"
 pub const down = "\x1b[B"
+pub const left = "\x1b[D"
 pub const right = "\x1b[C"
 pub const escape = "\x1b"
 

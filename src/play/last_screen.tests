@@ -3,8 +3,8 @@ import ../app { calendar }
 import ../chart
 import ../grid { Spot }
 import ../helpers/player { Player }
-import ../helpers/screen { cell_at, cells_named, info_on, key_on, words_on }
-import ../helpers/walks { down, long_walk, to_her_plantain, to_sandwort_cleanly, up }
+import ../helpers/screen { cell_at, cells_named, info_on, key_on, spot_named, words_on }
+import ../helpers/walks { down, left, long_walk, to_her_plantain, to_sandwort_cleanly, up }
 import ../species { Carrier, Species }
 import ../winter
 
@@ -36,6 +36,25 @@ fn shares_of(plants: [Carrier], carriers: [Carrier]) -> Text {
 const untouched_key = "Had you never come  m  same  M+ would grow  -- would be bare"
 
 // The maps and their keys
+
+test "the left arrow turns back through the pages, and the notebook's has no boat or botanist" {
+  var player = Player()
+  first = player.sow_twice()
+  expect first.lines()[1].ends_with(" A pleasant holiday")
+  expect cell_at(first, spot_named("F10")) == "(P"
+
+  screen = player.press(left)
+  expect key_on(screen).starts_with("Your notebook")
+  expect not screen.contains("\\/") and not screen.contains("@")
+  expect key_on(player.press(left)).starts_with("Had you never come")
+  expect player.press(left) == first and key_on(first).starts_with("The final map")
+}
+
+test "the keys of a summer change nothing on the last screen" {
+  var player = Player()
+  screen = player.sow_twice()
+  for key in ["n", "?", "\r", "c"] { expect player.press(key) == screen }
+}
 
 test "the final map marks each plant that she caused, and no other" {
   var player = Player(each(0..6))
@@ -272,8 +291,8 @@ test "the last screen's numbers are those of the island and of her records" {
   words = words_on(player.finish(long_walk))
   outcome = player.verdict()
   founders = outcome.island.plants.filter_map(plant => outcome.island.arrivals[try plant])
-  shares = Carrier.all.map(by => "{founders.count(seed => seed.carrier == by)} by {by.name}")
-  expect words.contains("{founders.size} plants live here: {shares.join(", ")}.")
+  shares = shares_of(founders.map(seed => seed.carrier), Carrier.all)
+  expect words.contains("{founders.size} plants live here: {shares}.")
 
   wild = outcome.records.filter(record => not record.is_her_doing)
   species = Set.of(wild.map(record => record.species)).size

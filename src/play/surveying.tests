@@ -3,8 +3,9 @@ import crc
 import random
 import ../chart
 import ../helpers/player { Player }
-import ../helpers/screen { cell_at, words_on }
-import ../helpers/walks { any_arrow, long_walk, right, up }
+import ../helpers/screen { cell_at, info_on, message_on, words_on }
+import ../helpers/walks { any_arrow, long_walk, pacing, right, to_her_plantain, to_sandwort, up }
+import ../island { Island }
 
 test "she lands, walks to a plant, records it and cleans her boots" {
   var player = Player()
@@ -20,6 +21,63 @@ test "she lands, walks to a plant, records it and cleans her boots" {
   screen = player.press("c")
   expect screen.contains("Your boots are clean") and screen.contains("Day 1, 10:20")
   expect player.press("c").contains("clean already")
+}
+
+test "a first for the island comes with a guess at what brought it" {
+  (keys, first) = each(
+    (to_sandwort, "sandwort! Its seeds float, so the waves may have brought it."),
+    ("\rcllllllk", "moss! It may have come on the wind."),
+    (to_her_plantain, "plantain! But that only grows where people walk..."),
+  )
+  var player = Player()
+  expect message_on(player.press(keys)) == "A first for the island: {first}"
+}
+
+test "she can find a first for the island just by landing on it" {
+  var player = Player(4)
+  screen = player.press("{"\r\ry".repeat(4)}\r")
+  expect screen.contains("Island 4, 1969")
+  expect message_on(screen)
+    == "You wade ashore, with harbor mud on your boots. A first for the island: scurvy grass! The gulls may have brought it."
+}
+
+test "a plant that she comes back to is already in her notebook" {
+  var player = Player()
+  expect message_on(player.press("{to_sandwort}jk"))
+    == "The sandwort here is already in your notebook."
+}
+
+test "the boat keeps to the shore that she last chose, and she's told when a plant has gone" {
+  var player = Player(4)
+  expect info_on(player.press("k\rl\ry\r")).starts_with("N3, ")
+  expect message_on(player.press("l")) == "The sea rocket that you noted here has gone."
+}
+
+test "each winter has its news" {
+  var player = Player()
+  for year in 1966..=1972 {
+    news = match year {
+      1967 => "Gulls have begun to nest on the ledges, and they bring seeds."
+      1972 => "The grant is running out, so this is your last summer."
+      else => "Your notebook is a year older."
+    }
+
+    screen = player.press("\r\ry")
+    expect screen.contains("Island 3, {year}")
+    expect message_on(screen)
+      == "A winter has passed. {news} Choose a shore, and press Enter to land."
+  }
+}
+
+test "cleaning says how many seeds came off, and takes its hour even if none did" {
+  var player = Player()
+  expect message_on(player.press("\rc"))
+    == "An hour's scrubbing. You pick out 1 seed for the sealed bag."
+
+  player = Player()
+  screen = player.press("\r{pacing(12)}c")
+  expect message_on(screen) == "An hour's scrubbing, and nothing in the treads but grit."
+  expect screen.contains("19h00 left")
 }
 
 test "the warning shows each species that she has trodden on since she cleaned her boots" {
