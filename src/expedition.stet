@@ -73,7 +73,32 @@ pub type Expedition {
   pulled: List<Colony> = [],
   rng: random.Rng,
 }
+  // ---- Her time ----
+  // She has eight summers, and the year only moves on when she sails.
   claim if @place is :retired { @year == final_map_year } else { first_year <= @year <= last_year }
+  claim every method except [sail_home] { @year == old @year }
+
+  // She only gets more time in a new year.
+  claim every method { @minutes_left <= old @minutes_left or @year > old @year }
+
+  // ---- The island ----
+
+  // It's the same island throughout, and it only changes between summers or when she pulls a plant.
+  claim every method { @island_number == old @island_number }
+  claim every method { @island.has_grown_from(old @island) }
+  claim every method except [sail_home, pull] { @island == old @island }
+
+  // Only pulling adds to the plants that she has pulled, and each was of a recorded colony.
+  claim every method except [pull] { @pulled == old @pulled }
+  claim every colony in @pulled { colony < @island.arrivals.size }
+
+  // Until a seed of hers takes root or she pulls a plant, the island is just as it would have been
+  // without her.
+  claim if not @island.has_her_colony() and @pulled.is_empty() {
+    winter.is_untouched(@island, @island_number, @year)
+  }
+
+  // ---- Her boots and the seeds that fall ----
 
   // What fell from her boots is put down to her, and nothing else is.
   claim every seed in @dropped { seed.carrier == :boots }
@@ -117,31 +142,18 @@ pub type Expedition {
           }
   }
 
-  // Until a seed of hers takes root or she pulls a plant, the island is just as it would have been
-  // without her.
-  claim if not @island.has_her_colony() and @pulled.is_empty() {
-    winter.is_untouched(@island, @island_number, @year)
-  }
-
-  // It's the same island throughout, and it only changes between summers or when she pulls a plant.
-  claim every method { @island_number == old @island_number }
-  claim every method { @island.has_grown_from(old @island) }
-  claim every method except [sail_home] { @year == old @year }
-  claim every method except [sail_home, pull] { @island == old @island }
-  claim every method except [pull] { @pulled == old @pulled }
-  claim every colony in @pulled { colony < @island.arrivals.size }
+  // ---- Knowing whose a plant is ----
 
   // She only comes to know a colony by examining it, and she never forgets one.
   claim every method except [examine] { @examined == old @examined }
   claim every method except [examine, sail_home] { @slides_left == old @slides_left }
 
-  // She always knows plantain as hers.
+  // Plantain is always hers, so she needs no slide for it.
   claim every seed in @island.arrivals {
     if seed.species == :plantain { seed.carrier == :boots }
   }
-  claim if @place is :ashore(spot) and @island.species_at(spot) == :plantain {
-    @notebook.origin_at(spot) == :yours
-  }
+
+  // ---- The notebook and her records ----
 
   // An entry only changes while she stands on its spot, and it then says what's there.
   claim every method {
@@ -155,7 +167,13 @@ pub type Expedition {
     @notebook.entries[spot] == look(@island, spot, @year, @examined)
   }
 
-  // Any other new entry is for bare land one step from her, and says what's really there.
+  // Plantain underfoot is noted as hers.
+  claim if @place is :ashore(spot) and @island.species_at(spot) == :plantain {
+    @notebook.origin_at(spot) == :yours
+  }
+
+  // A new entry anywhere but underfoot is for bare land one step from her, and says what's
+  // really there.
   claim every method {
     every spot in 0..grid.spot_count {
       if @notebook.entries[spot] != (old @notebook).entries[spot] and @place != :ashore(spot) {
@@ -198,9 +216,6 @@ pub type Expedition {
       @records == old @records
     }
   }
-
-  // She only gets more time in a new year.
-  claim every method { @minutes_left <= old @minutes_left or @year > old @year }
 
 spec fn Expedition.carried_or_dropped(self, kind: Clinging) -> Int {
   @boots.count_of(kind) + boots.count_fallen(@dropped, kind)
