@@ -1,5 +1,8 @@
 // The game: a botanist's summers on one island. The island itself is private until the end, so the
 // screen can only show what she knows.
+//
+// The code names the constants below, but the claims spell out the numbers that the rules give. So
+// a slip in a constant fails a proof, and a change to a rule has to be made in both places.
 import random
 import ./boots { Boots, Clinging }
 import ./grid { Direction, Spot }
@@ -75,7 +78,7 @@ pub type Expedition {
 }
   // ---- Her time ----
   // She has eight summers, and the year only moves on when she sails.
-  claim if @place is :retired { @year == final_map_year } else { first_year <= @year <= last_year }
+  claim if @place is :retired { @year == 12 } else { 2 <= @year <= 9 }
   claim every method except [sail_home] { @year == old @year }
 
   // She only gets more time in a new year.
@@ -237,8 +240,8 @@ pub proof fn entries_miss_no_species(trip: Expedition, spot: Spot, species: Spec
 }
 
 pub fn Expedition.new(island_number: Int) -> Expedition {
-  claim result.island_number == island_number and result.year == first_year
-  claim result.place is :on_boat and result.minutes_left == minutes_per_summer
+  claim result.island_number == island_number and result.year == 2
+  claim result.place is :on_boat and result.minutes_left == 24 * 60
   claim result.dropped.is_empty() and result.records.is_empty()
   claim result.slides_left == 3 and result.examined.is_empty() and result.pulled.is_empty()
   claim every entry in result.notebook.entries { entry is none }
@@ -311,7 +314,7 @@ pub fn Expedition.clean_boots(edit self) -> Size {
   claim succeeds
     == (old @place is :ashore(_)
       and not (old @boots).suspects.is_empty()
-      and old @minutes_left >= minutes_to_clean)
+      and old @minutes_left >= 60)
   claim if fails {
     identical(self, old self)
   } else {
@@ -409,12 +412,12 @@ pub fn Expedition.sail_home(edit self) {
   claim fails == (old @place is not :ashore(_))
   claim if fails {
     identical(self, old self)
-  } else if old @year == last_year {
+  } else if old @year == 9 {
     @place is :retired
   } else {
     @place is :on_boat
       and @year == old @year + 1
-      and @minutes_left == minutes_per_summer
+      and @minutes_left == 24 * 60
       and @slides_left == 3
       and @boots.suspects == [:plantain]
   }
