@@ -473,22 +473,19 @@ pub fn Expedition.verdict(self) -> Verdict? {
       and outcome.pulled == @pulled
   }
 
-  // She's never blamed for a seed that she didn't drop, or cleared when she changed the island.
+  // She's never blamed for a seed that she didn't drop.
   claim if result is some(outcome) {
     every blame in outcome.blames { @dropped.has(blame.founder) }
   }
 
-  claim if result is some(outcome) and outcome.pulled.is_empty() {
-    outcome.blames.is_empty() == (outcome.island == outcome.untouched)
-  }
-
-  // So with no colony of hers and no wild plant pulled, the screen can say that nothing changed.
+  // With no colony of hers and no wild plant pulled, the screen can say that nothing changed.
   claim if result is some(outcome)
       and outcome.blames.is_empty()
       and outcome.wild_pulls() returns count {
     count > 0 or outcome.island == outcome.untouched
   }
 
+  // And she isn't blamed for anything if the island is just as it would have been.
   claim if result is some(outcome) and outcome.island == outcome.untouched {
     outcome.blames.is_empty()
   }
