@@ -302,9 +302,8 @@ pub fn Expedition.walk(edit self, direction: Direction) -> Finding {
   :ashore(here) = @place else fail Refusal.wrong_place
   next = grid.beside(here, direction) else fail Refusal.water
   minutes = minutes_to_enter(@ground(next)) else fail Refusal.water
-  if minutes > @minutes_left { fail Refusal.too_late(minutes) }
 
-  @minutes_left -= minutes
+  @spend(minutes)
   @dropped.append(@boots.shed(next, @year, edit @rng))
   @visit(next)
 }
@@ -327,9 +326,8 @@ pub fn Expedition.clean_boots(edit self) -> Size {
 
   if @place is not :ashore(_) { fail Refusal.wrong_place }
   if @boots.suspects.is_empty() { fail Refusal.already_clean }
-  if minutes_to_clean > @minutes_left { fail Refusal.too_late(minutes_to_clean) }
 
-  @minutes_left -= minutes_to_clean
+  @spend(minutes_to_clean)
   @boots.clean()
 }
 
@@ -360,21 +358,23 @@ pub fn Expedition.examine(edit self) -> Seed {
   colony = @island.plants[here] else fail Refusal.no_plant
   if @notebook.origin_at(here) is not none { fail Refusal.already_known }
   if @slides_left == 0 { fail Refusal.no_slide }
-  if minutes_to_examine > @minutes_left { fail Refusal.too_late(minutes_to_examine) }
 
-  @minutes_left -= minutes_to_examine
+  @spend(minutes_to_examine)
   @slides_left -= 1
   @examined.push(colony)
-  @notebook.write(here, look(@island, here, @year, @examined))
+  @notebook.note(@island, here, @year, @examined)
   @island.arrivals[colony]
 }
 
 // The spot that she'd pull a plant from. It fails if she can't.
-pub fn Expedition.spot_to_pull(self) -> Spot {
+pub fn Expedition.spot_to_pull(self) -> Spot { @plant_to_pull().0 }
+
+// This is private, since the colony would tell the screen whose the plant is.
+fn Expedition.plant_to_pull(self) -> (Spot, Colony) {
   :ashore(here) = @place else fail Refusal.wrong_place
-  if @island.plants[here] is none { fail Refusal.no_plant }
-  if minutes_to_pull > @minutes_left { fail Refusal.too_late(minutes_to_pull) }
-  here
+  colony = @island.plants[here] else fail Refusal.no_plant
+  @check_time(minutes_to_pull)
+  (here, colony)
 }
 
 // Returns the plant's species, and nothing that would tell her whose it was.
@@ -396,13 +396,12 @@ pub fn Expedition.pull(edit self) -> Species {
   claim @place == old @place and @boots == old @boots and @dropped == old @dropped
   claim identical(@rng, old @rng) and @records == old @records
 
-  here = @spot_to_pull()
-  colony = @island.plants[here] else panic("there's a plant to pull")
+  (here, colony) = @plant_to_pull()
 
-  @minutes_left -= minutes_to_pull
+  @spend(minutes_to_pull)
   @pulled.push(colony)
   @island.wither(here)
-  @notebook.write(here, look(@island, here, @year, @examined))
+  @notebook.note(@island, here, @year, @examined)
   _ = @glimpses.swap_remove(here)
   @island.arrivals[colony].species
 }
@@ -495,6 +494,16 @@ pub fn Expedition.verdict(self) -> Verdict? {
   Verdict.new(@island, untouched, @records, @dropped.size, @pulled)
 }
 
+fn Expedition.check_time(self, minutes: Minutes) {
+  if minutes > @minutes_left { fail Refusal.too_late(minutes) }
+}
+
+// This can refuse, so an act calls it after its other checks and before it changes anything.
+fn Expedition.spend(edit self, minutes: Minutes) {
+  @check_time(minutes)
+  @minutes_left -= minutes
+}
+
 fn Expedition.visit(edit self, spot: Spot) -> Finding {
   proved require @place is not :retired
 
@@ -504,7 +513,7 @@ fn Expedition.visit(edit self, spot: Spot) -> Finding {
   }
 
   @place = :ashore(spot)
-  @notebook.write(spot, look(@island, spot, @year, @examined))
+  @notebook.note(@island, spot, @year, @examined)
   @notebook.note_ground_beside(@island, spot, @year)
   @glimpses.extend(seen_from(@island, spot))
   if @island.species_at(spot) is some(species) { @boots.tread_on(species, spot, edit @rng) }

@@ -64,14 +64,19 @@ pub fn Notebook.plant_at(self, spot: Spot) -> Species? { (try @entries[spot]).pl
 
 pub fn Notebook.origin_at(self, spot: Spot) -> Origin? { (try @entries[spot]).origin }
 
-pub fn Notebook.write(edit self, spot: Spot, entry: Entry) { @entries[spot] = entry }
+fn Notebook.write(edit self, spot: Spot, entry: Entry) { @entries[spot] = entry }
+
+// Notes what she finds at a spot, in place of any entry that it had.
+pub fn Notebook.note(edit self, island: Island, spot: Spot, year: Int, examined: [Colony]) {
+  @write(spot, look(island, spot, year, examined))
+}
 
 // Notes the bare land beside her. An entry that she already has stays until she stands on its spot.
 pub fn Notebook.note_ground_beside(edit self, island: Island, here: Spot, year: Int) {
   for direction in Direction.all {
     spot = grid.beside(here, direction) else continue
     if @entries[spot] is none and island.terrain.is_land(spot) and island.plants[spot] is none {
-      @write(spot, look(island, spot, year, examined: []))
+      @note(island, spot, year, examined: [])
     }
   }
 }
