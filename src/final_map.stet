@@ -8,7 +8,7 @@ import ./field_notes { heading, muted, swatch }
 import ./grid
 import ./island { Island }
 import ./species { Carrier }
-import ./verdict { Blame, Verdict }
+import ./verdict { Blame, Term, Verdict }
 
 pub fn show(trip: Expedition, edit final: Reveal) {
   ui.row(height: :fixed(grid.height), gap: 1, () => {
@@ -31,30 +31,29 @@ pub fn show(trip: Expedition, edit final: Reveal) {
 }
 
 fn score_sheet(outcome: Verdict) {
-  ui.label(reputation(outcome.score(), outcome.her_plants(), outcome.wild_pulls()), style: heading)
-  score_line(
-    outcome.wild_records().with_noun("wild record", "wild records"),
-    "{outcome.wild_records()}",
-  )
-  score_line(
-    "{outcome.wild_species()} wild species",
-    "{outcome.wild_species() * verdict.points_per_species}",
-  )
-  score_line("{outcome.records.size - outcome.wild_records()} struck out", "0")
-  score_line(
-    "{outcome.her_plants().with_noun("plant", "plants")} of yours",
-    "{-outcome.her_plants() * verdict.penalty_per_plant}",
-  )
-  score_line(
-    "{outcome.wild_pulls().with_noun("wild plant", "wild plants")} pulled",
-    "{-outcome.wild_pulls() * verdict.penalty_per_wild_pull}",
-  )
-  score_line("Score", "{outcome.score()}", heading)
+  score = outcome.score()
+  ui.label(reputation(score, outcome.her_plants(), outcome.wild_pulls()), style: heading)
+  for term in Term.all {
+    score_line(tally(term, outcome.count(term)), outcome.points(term))
+  }
+
+  score_line("Score", score, heading)
   ui.label("")
 }
 
-fn score_line(title: Str, points: Str, style: Style = Style {}) {
-  ui.label("{title} ".pad_end(25 - points.size) + points, style: style)
+fn tally(term: Term, count: Int) -> Text {
+  match term {
+    :wild_record => count.with_noun("wild record", "wild records")
+    :wild_species => "{count} wild species"
+    :struck_out => "{count} struck out"
+    :her_plant => count.with_noun("plant of yours", "plants of yours")
+    :wild_pull => count.with_noun("wild plant pulled", "wild plants pulled")
+  }
+}
+
+fn score_line(title: Str, points: Int, style: Style = Style {}) {
+  figure = "{points}"
+  ui.label("{title} ".pad_end(25 - figure.size) + figure, style: style)
 }
 
 table reputation(score: Int, her_plants: Int, wild_pulls: Int) -> Str {

@@ -3,7 +3,7 @@ import extra/term_ui as ui
 import extra/tui { Run }
 import ./expedition
 import ./field_notes { heading }
-import ./verdict
+import ./verdict { Term }
 
 pub fn show() {
   ui.column(height: :fill, gap: 1, padding: (1, 0), () => {
@@ -25,7 +25,7 @@ pub fn show() {
     )
     topic(
       "The final map.",
-      "You get 1 point for each wild plant recorded, and {verdict.points_per_species} for each wild species. You lose {verdict.penalty_per_wild_pull} for each wild plant pulled, and {verdict.penalty_per_plant} for each living plant that descends from your seeds. Records of your plants are struck out.",
+      "You get {Term.wild_record.points_each.with_noun("point", "points")} for each wild plant recorded, and {Term.wild_species.points_each} for each wild species. You lose {-Term.wild_pull.points_each} for each wild plant pulled, and {-Term.her_plant.points_each} for each living plant that descends from your seeds. Records of your plants are struck out.",
     )
   })
 }

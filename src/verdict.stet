@@ -3,9 +3,14 @@ import ./grid { Spot }
 import ./island { Colony, Island, Seed }
 import ./species { Species }
 
-pub const points_per_species = 5
-pub const penalty_per_plant = 2
-pub const penalty_per_wild_pull = 3
+// What the score is made of, in the order of the score sheet.
+pub table Term | points_each: Int {
+  wild_record  | 1
+  wild_species | 5
+  struck_out   | 0
+  her_plant    | -2
+  wild_pull    | -3
+}
 
 // A plant that she wrote down as new. Only at the end does she learn whether it was her own doing.
 pub data Record { species: Species, is_her_doing: Bool }
@@ -105,9 +110,16 @@ pub fn Verdict.is_changed(self, spot: Spot) -> Bool {
   @island.species_at(spot) != @untouched.species_at(spot)
 }
 
-pub fn Verdict.score(self) -> Int {
-  @wild_records()
-    + points_per_species * @wild_species()
-    - penalty_per_plant * @her_plants()
-    - penalty_per_wild_pull * @wild_pulls()
+pub fn Verdict.count(self, term: Term) -> Int {
+  match term {
+    :wild_record => @wild_records()
+    :wild_species => @wild_species()
+    :struck_out => @records.size - @wild_records()
+    :her_plant => @her_plants()
+    :wild_pull => @wild_pulls()
+  }
 }
+
+pub fn Verdict.points(self, term: Term) -> Int { term.points_each * @count(term) }
+
+pub fn Verdict.score(self) -> Int { Term.all.sum(term => @points(term)) }
