@@ -136,10 +136,14 @@ fn put(edit frame: Frame, spot: Spot, tile: Tile) {
   frame.put(2 * grid.column(spot), grid.row(spot), tile.text, tile.style)
 }
 
-// The island as she knows it, with her on it or her boat off one `side`.
-pub fn draw_notebook(edit frame: Frame, trip: Expedition, side: Direction) {
+// The island as she knows it.
+pub fn draw_notebook(edit frame: Frame, trip: Expedition) {
   for spot in 0..grid.spot_count { put(edit frame, spot, noted_tile(trip, spot)) }
+}
 
+// The same, with her on it or her boat off one `side`.
+pub fn draw_survey(edit frame: Frame, trip: Expedition, side: Direction) {
+  draw_notebook(edit frame, trip)
   if trip.place is :ashore(here) {
     underfoot = trip.notebook.plant_at(here)?.letter else " "
     put(edit frame, here, Tile { text: "@{underfoot}", style: marker })

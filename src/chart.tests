@@ -11,7 +11,7 @@ fn screen_of(draw: fn(edit Frame)) -> Text {
 }
 
 fn drawn(trip: Expedition, side: Direction = :west) -> Text {
-  screen_of((edit frame) => draw_notebook(edit frame, trip, side))
+  screen_of((edit frame) => draw_survey(edit frame, trip, side))
 }
 
 test "the boat lies off the chosen shore, until she lands" {

@@ -1,8 +1,8 @@
 // The last screen, which reveals what grew and which colonies she caused.
 import extra/term_ui as ui
-import extra/tui { Run, Style }
-import ./app { Page, Reveal, calendar }
-import ./chart
+import extra/tui { Frame, Run, Style }
+import ./app { Reveal, calendar }
+import ./chart { Tile }
 import ./expedition { Expedition }
 import ./field_notes { heading, muted, swatch }
 import ./grid
@@ -10,24 +10,104 @@ import ./island { Island }
 import ./species { Carrier }
 import ./verdict { Blame, Term, Verdict }
 
-pub fn show(trip: Expedition, edit final: Reveal) {
-  ui.row(height: :fixed(grid.height), gap: 1, () => {
-    ui.canvas(width: :fixed(chart.columns), (edit frame) => match final.page {
-      :blame =>
-        chart.draw_blame(edit frame, final.verdict.island, final.blames.get(final.selected)?.colony)
-      :untouched => chart.draw_untouched(edit frame, final.verdict)
-      :notebook => chart.draw_notebook(edit frame, trip, :west)
-    })
+// What a page has under its map. The `key` gives each mark's meaning, and a `remark` follows it.
+data Caption { key: List<(Tile, Text)>, remark: Text = "", census: Text }
 
+pub fn show(trip: Expedition, edit final: Reveal) {
+  match final.page {
+    :blame => blame_page(edit final)
+    :untouched => untouched_page(edit final)
+    :notebook => notebook_page(trip, edit final)
+  }
+}
+
+fn blame_page(edit final: Reveal) {
+  caption = Caption {
+    key: [
+      (chart.faded_tile(:moss), "wild"),
+      (chart.blamed_tile(:moss, is_selected: false), "yours"),
+      (chart.blamed_tile(:moss, is_selected: true), "chosen colony"),
+      (chart.founding_tile(), "where its seed fell"),
+    ],
+    census: real_census(final.verdict),
+  }
+
+  chosen = final.blames.get(final.selected)?.colony
+  lay_out(
+    edit final,
+    caption,
+    (edit frame, outcome) => chart.draw_blame(edit frame, outcome.island, chosen),
+  )
+}
+
+fn untouched_page(edit final: Reveal) {
+  changed = grid.spots_where(spot => final.verdict.is_changed(spot)).size
+  caption = Caption {
+    key: [
+      (chart.faded_tile(:moss), "same"),
+      (chart.changed_tile(:moss), "would grow"),
+      (chart.changed_tile(none), "would be bare"),
+    ],
+    remark: changed.with_noun("spot differs", "spots differ"),
+    census: untouched_census(final.verdict),
+  }
+
+  lay_out(edit final, caption, (edit frame, outcome) => chart.draw_untouched(edit frame, outcome))
+}
+
+fn notebook_page(trip: Expedition, edit final: Reveal) {
+  caption = Caption {
+    key: [
+      (chart.faded_tile(:moss), "as you last saw it"),
+      (chart.faded_tile(:moss).noted_as_hers(), "noted as yours"),
+    ],
+    census: real_census(final.verdict),
+  }
+
+  lay_out(edit final, caption, (edit frame, _) => chart.draw_notebook(edit frame, trip))
+}
+
+// The score sheet, the colonies and their stories are the same on every page.
+fn lay_out(edit final: Reveal, caption: Caption, draw_map: fn(edit Frame, Verdict)) {
+  ui.row(height: :fixed(grid.height), gap: 1, () => {
+    ui.canvas(width: :fixed(chart.columns), (edit frame) => draw_map(edit frame, final.verdict))
     ui.column(width: :fill, () => {
       score_sheet(final.verdict)
       colony_list(edit final)
     })
   })
 
-  ui.styled_text(caption(final), wraps: false)
-  ui.label(census(final.verdict, final.page))
+  map_key(final.page.title, caption)
+  ui.label(caption.census)
   ui.column(height: :fixed(2), () => ui.text(story(final), style: field_notes.narration))
+}
+
+fn map_key(title: Str, caption: Caption) {
+  var runs: List<Run> = [Run { text: "{title}  ", style: heading }]
+  for (tile, meaning) in caption.key {
+    runs.extend([swatch(tile), Run { text: " {meaning}  ", style: muted }])
+  }
+
+  runs.push(Run { text: caption.remark, style: muted })
+  ui.styled_text(runs, wraps: false)
+}
+
+fn real_census(outcome: Verdict) -> Text {
+  census(outcome.island, "plant lives", "plants live", Carrier.all)
+}
+
+// Nothing would have come by boots, so they get no share.
+fn untouched_census(outcome: Verdict) -> Text {
+  census(outcome.untouched, "plant would live", "plants would live", [:waves, :wind, :birds])
+}
+
+fn census(island: Island, singular: Str, plural: Str, carriers: [Carrier]) -> Text {
+  shares = carriers.map(carrier => "{plants_by(island, carrier)} by {carrier.name}")
+  "{island.plant_count().with_noun(singular, plural)} here: {shares.join(", ")}."
+}
+
+fn plants_by(island: Island, carrier: Carrier) -> Size {
+  island.plants.count(plant => plant is some(colony) and island.arrivals[colony].carrier == carrier)
 }
 
 fn score_sheet(outcome: Verdict) {
@@ -78,57 +158,6 @@ fn colony_list(edit final: Reveal) {
   })
 
   final.select(selected)
-}
-
-fn caption(final: Reveal) -> List<Run> {
-  title = Run { text: "{final.page.title}  ", style: heading }
-  key: List<(chart.Tile, Text)> = match final.page {
-    :blame => [
-      (chart.faded_tile(:moss), "wild"),
-      (chart.blamed_tile(:moss, is_selected: false), "yours"),
-      (chart.blamed_tile(:moss, is_selected: true), "chosen colony"),
-      (chart.founding_tile(), "where its seed fell"),
-    ]
-    :untouched => [
-      (chart.faded_tile(:moss), "same"),
-      (chart.changed_tile(:moss), "would grow"),
-      (chart.changed_tile(none), "would be bare"),
-    ]
-    :notebook => [
-      (chart.faded_tile(:moss), "as you last saw it"),
-      (chart.faded_tile(:moss).noted_as_hers(), "noted as yours"),
-    ]
-  }
-
-  var runs: List<Run> = [title]
-  for (tile, meaning) in key {
-    runs.extend([swatch(tile), Run { text: " {meaning}  ", style: muted }])
-  }
-
-  if final.page is :untouched {
-    changed = grid.spots_where(spot => final.verdict.is_changed(spot)).size
-    runs.push(Run { text: changed.with_noun("spot differs", "spots differ"), style: muted })
-  }
-
-  runs
-}
-
-fn plants_by(island: Island, carrier: Carrier) -> Size {
-  island.plants.count(plant => plant is some(colony) and island.arrivals[colony].carrier == carrier)
-}
-
-fn census(outcome: Verdict, page: Page) -> Text {
-  if page is :untouched {
-    plants = outcome.untouched.plant_count().with_noun("plant", "plants")
-    "{plants} would live here: {shares(outcome.untouched, [:waves, :wind, :birds])}."
-  } else {
-    plants_live = outcome.island.plant_count().with_noun("plant lives", "plants live")
-    "{plants_live} here: {shares(outcome.island, Carrier.all)}."
-  }
-}
-
-fn shares(island: Island, carriers: [Carrier]) -> Text {
-  carriers.map(carrier => "{plants_by(island, carrier)} by {carrier.name}").join(", ")
 }
 
 fn story(final: Reveal) -> Text {

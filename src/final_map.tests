@@ -47,8 +47,7 @@ test "the longest story fits in its two lines" {
 
 test "a count of one plant is in the singular" {
   outcome = survey_after(0)
-  expect census(outcome, :blame)
+  expect real_census(outcome)
     == "1 plant lives here: 0 by waves, 1 by wind, 0 by birds, 0 by boots."
-  expect census(outcome, :untouched)
-    == "1 plant would live here: 0 by waves, 1 by wind, 0 by birds."
+  expect untouched_census(outcome) == "1 plant would live here: 0 by waves, 1 by wind, 0 by birds."
 }

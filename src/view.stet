@@ -125,7 +125,7 @@ fn title_bar(app: App) {
 fn survey(app: App) {
   ui.row(height: :fixed(grid.height), gap: 1, () => {
     ui.canvas(width: :fixed(chart.columns), (edit frame) => {
-      chart.draw_notebook(edit frame, app.trip, app.side)
+      chart.draw_survey(edit frame, app.trip, app.side)
       if app.mode is :reading(cursor) { chart.draw_cursor(edit frame, app.trip, cursor) }
     })
 
