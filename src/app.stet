@@ -2,8 +2,8 @@
 import ./expedition { Expedition, Finding, Minutes, Refusal }
 import ./grid { Direction, Spot }
 import ./island { Seed }
+import ./last_screen { LastScreen }
 import ./species { Carrier }
-import ./verdict { Blame, Verdict, is_exact_blame }
 import ./winter
 
 // The calendar year of the eruption.
@@ -14,51 +14,13 @@ pub fn calendar(year: Int) -> Int { eruption + year }
 // What the keys do at present. While she's `reading` the notebook, they move a cursor.
 pub type Mode = playing | reading(Spot) | helping | asking_to_sail | asking_to_pull | asking_to_quit
 
-pub table Page | title: Str {
-  blame        | "The final map"
-  untouched    | "Had you never come"
-  notebook     | "Your notebook"
-}
-
-// The last screen. `blames` has her colonies, the largest first, and `selected` is one of those.
-pub type Reveal {
-  pub readonly verdict: Verdict,
-  pub readonly blames: List<Blame>,
-  pub readonly selected: Size = 0,
-  pub readonly page: Page = :blame,
-}
-  claim is_exact_blame(@blames, @verdict.island)
-  claim every at in 1..@blames.size { @blames[at - 1].plants >= @blames[at].plants }
-
-  // With no colony selected, the screen says that none of her seeds took root.
-  claim @selected < @blames.size or @blames.is_empty()
-  claim every method { @verdict == old @verdict }
-
-fn Reveal.new(take verdict: Verdict) -> Reveal {
-  claim result.verdict == verdict
-
-  blames = verdict.blames.sorted_by(blame => -blame.plants)
-  Reveal { verdict, blames }
-}
-
-pub fn Reveal.turn_page(edit self, pages: Int) {
-  @page = Page.all[(Int(@page) + pages).floor_mod(Page.all.size)]
-}
-
-// Choosing another colony turns to the page that shows it.
-pub fn Reveal.select(edit self, colony: Size) {
-  proved require colony < @blames.size
-
-  if colony != @selected { (@selected, @page) = (colony, :blame) }
-}
-
 // `side` is the side of the island where the boat is.
 pub data App {
   trip: Expedition,
   side: Direction = :west,
   mode: Mode = :playing,
   message: Text,
-  final: Reveal? = none,
+  last_screen: LastScreen? = none,
 }
 
 pub fn App.new(island_number: Int) -> App {
@@ -121,11 +83,11 @@ pub fn App.pull(edit self) {
 
 pub fn App.sail_home(edit self) {
   // The last voyage brings up the final map, with the expedition's own verdict.
-  claim if (old @trip).place is :ashore(_) { @final?.verdict == @trip.verdict() }
+  claim if (old @trip).place is :ashore(_) { @last_screen?.verdict == @trip.verdict() }
 
   @mode = :playing
   @trip.sail_home() catch refusal { return @refuse(refusal) }
-  @final = @trip.verdict().map(verdict => Reveal.new(verdict))
+  @last_screen = @trip.verdict().map(verdict => LastScreen.new(verdict))
   @message = "A winter has passed. {news(@trip.year)} Choose a shore, and press Enter to land."
 }
 

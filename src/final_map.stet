@@ -1,27 +1,28 @@
 // The last screen, which reveals what grew and which colonies she caused.
 import extra/term_ui as ui
 import extra/tui { Frame, Run, Style }
-import ./app { Reveal, calendar }
+import ./app { calendar }
 import ./chart { Tile }
 import ./expedition { Expedition }
 import ./field_notes { heading, muted, swatch }
 import ./grid
 import ./island { Island }
+import ./last_screen { LastScreen }
 import ./species { Carrier }
 import ./verdict { Blame, Term, Verdict }
 
 // What a page has under its map. The `key` gives each mark's meaning, and a `remark` follows it.
 data Caption { key: List<(Tile, Text)>, remark: Text = "", census: Text }
 
-pub fn show(trip: Expedition, edit final: Reveal) {
-  match final.page {
-    :blame => blame_page(edit final)
-    :untouched => untouched_page(edit final)
-    :notebook => notebook_page(trip, edit final)
+pub fn show(trip: Expedition, edit last_screen: LastScreen) {
+  match last_screen.page {
+    :blame => blame_page(edit last_screen)
+    :untouched => untouched_page(edit last_screen)
+    :notebook => notebook_page(trip, edit last_screen)
   }
 }
 
-fn blame_page(edit final: Reveal) {
+fn blame_page(edit last_screen: LastScreen) {
   caption = Caption {
     key: [
       (chart.faded_tile(:moss), "wild"),
@@ -29,19 +30,19 @@ fn blame_page(edit final: Reveal) {
       (chart.blamed_tile(:moss, is_selected: true), "chosen colony"),
       (chart.founding_tile(), "where its seed fell"),
     ],
-    census: real_census(final.verdict),
+    census: real_census(last_screen.verdict),
   }
 
-  chosen = final.blames.get(final.selected)?.colony
+  chosen = last_screen.blames.get(last_screen.selected)?.colony
   lay_out(
-    edit final,
+    edit last_screen,
     caption,
     (edit frame, outcome) => chart.draw_blame(edit frame, outcome.island, chosen),
   )
 }
 
-fn untouched_page(edit final: Reveal) {
-  changed = grid.spots_where(spot => final.verdict.is_changed(spot)).size
+fn untouched_page(edit last_screen: LastScreen) {
+  changed = grid.spots_where(spot => last_screen.verdict.is_changed(spot)).size
   caption = Caption {
     key: [
       (chart.faded_tile(:moss), "same"),
@@ -49,37 +50,44 @@ fn untouched_page(edit final: Reveal) {
       (chart.changed_tile(none), "would be bare"),
     ],
     remark: changed.with_noun("spot differs", "spots differ"),
-    census: untouched_census(final.verdict),
+    census: untouched_census(last_screen.verdict),
   }
 
-  lay_out(edit final, caption, (edit frame, outcome) => chart.draw_untouched(edit frame, outcome))
+  lay_out(
+    edit last_screen,
+    caption,
+    (edit frame, outcome) => chart.draw_untouched(edit frame, outcome),
+  )
 }
 
-fn notebook_page(trip: Expedition, edit final: Reveal) {
+fn notebook_page(trip: Expedition, edit last_screen: LastScreen) {
   caption = Caption {
     key: [
       (chart.faded_tile(:moss), "as you last saw it"),
       (chart.faded_tile(:moss).noted_as_hers(), "noted as yours"),
     ],
-    census: real_census(final.verdict),
+    census: real_census(last_screen.verdict),
   }
 
-  lay_out(edit final, caption, (edit frame, _) => chart.draw_notebook(edit frame, trip))
+  lay_out(edit last_screen, caption, (edit frame, _) => chart.draw_notebook(edit frame, trip))
 }
 
 // The score sheet, the colonies and their stories are the same on every page.
-fn lay_out(edit final: Reveal, caption: Caption, draw_map: fn(edit Frame, Verdict)) {
+fn lay_out(edit last_screen: LastScreen, caption: Caption, draw_map: fn(edit Frame, Verdict)) {
   ui.row(height: :fixed(grid.height), gap: 1, () => {
-    ui.canvas(width: :fixed(chart.columns), (edit frame) => draw_map(edit frame, final.verdict))
+    ui.canvas(
+      width: :fixed(chart.columns),
+      (edit frame) => draw_map(edit frame, last_screen.verdict),
+    )
     ui.column(width: :fill, () => {
-      score_sheet(final.verdict)
-      colony_list(edit final)
+      score_sheet(last_screen.verdict)
+      colony_list(edit last_screen)
     })
   })
 
-  map_key(final.page.title, caption)
+  map_key(last_screen.page.title, caption)
   ui.label(caption.census)
-  ui.column(height: :fixed(2), () => ui.text(story(final), style: field_notes.narration))
+  ui.column(height: :fixed(2), () => ui.text(story(last_screen), style: field_notes.narration))
 }
 
 fn map_key(title: Str, caption: Caption) {
@@ -145,25 +153,25 @@ table reputation(score: Int, her_plants: Int, wild_pulls: Int) -> Str {
   _     | _    | _ => "A pleasant holiday"
 }
 
-fn colony_list(edit final: Reveal) {
-  if final.blames.is_empty() { return ui.label("You caused no colonies.", style: heading) }
+fn colony_list(edit last_screen: LastScreen) {
+  if last_screen.blames.is_empty() { return ui.label("You caused no colonies.", style: heading) }
 
-  ui.label("You caused {final.blames.size.with_noun("colony", "colonies")}", style: heading)
-  selected = ui.list("colonies", final.blames.size, final.selected, at => {
-    blame = final.blames[at]
+  ui.label("You caused {last_screen.blames.size.with_noun("colony", "colonies")}", style: heading)
+  selected = ui.list("colonies", last_screen.blames.size, last_screen.selected, at => {
+    blame = last_screen.blames[at]
     plants = if blame.plants == 0 { "gone" } else { "{blame.plants}" }
     ui.label(
       "{blame.founder.species.title.pad_end(13)}{calendar(blame.founder.year)}{plants.pad_start(6)}"
     )
   })
 
-  final.select(selected)
+  last_screen.select(selected)
 }
 
-fn story(final: Reveal) -> Text {
-  outcome = final.verdict
+fn story(last_screen: LastScreen) -> Text {
+  outcome = last_screen.verdict
   seeds = outcome.seeds_dropped.with_noun("seed", "seeds")
-  if final.blames.get(final.selected) is some(blame) {
+  if last_screen.blames.get(last_screen.selected) is some(blame) {
     return "{colony_story(blame, outcome.pulled_from(blame.colony))} In all, you dropped {seeds}."
   }
 

@@ -1,13 +1,14 @@
 // What the screen shows, and what each key does.
 import extra/term_ui as ui
 import extra/tui { Key, Style }
-import ./app { App, Reveal, calendar }
+import ./app { App, calendar }
 import ./chart
-import ./expedition { Expedition, Minutes }
+import ./expedition { Minutes }
 import ./field_notes
 import ./final_map
 import ./grid { Direction }
 import ./help
+import ./last_screen { LastScreen }
 
 const screen_columns = 80
 const screen_rows = 24
@@ -37,7 +38,7 @@ fn window(edit app: App, columns: Size, rows: Size) {
 
   // Before the final map, the game ends only at a yes to the question about quitting.
   claim before ui.quit() {
-    old app.final is not none
+    old app.last_screen is not none
       or (old app.mode is :asking_to_quit and ui.is_pressed(key: :char('y')) returned true)
   }
 
@@ -86,13 +87,20 @@ fn small_window(edit app: App) {
     ui.text(
       "The island needs {screen_columns} columns and {screen_rows} rows. Enlarge the window, or press q to quit."
     )
-    if app.final is none { quit_key(edit app) } else if ui.is_pressed(:char('q')) { ui.quit() }
+    if app.last_screen is none {
+      quit_key(edit app)
+    } else if ui.is_pressed(:char('q')) {
+      ui.quit()
+    }
   }
 }
 
 fn page(edit app: App) {
   title_bar(app)
-  if edit app.final is some(final) { return last_screen(app.trip, edit final) }
+  if edit app.last_screen is some(last_screen) {
+    final_map.show(app.trip, edit last_screen)
+    return last_screen_keys(edit last_screen)
+  }
 
   if app.mode is :helping { help.show() } else { survey(app) }
   match app.mode {
@@ -173,16 +181,16 @@ fn close_on(edit app: App, key: Char) {
   }
 }
 
-fn last_screen(trip: Expedition, edit final: Reveal) {
-  final_map.show(trip, edit final)
+fn last_screen_keys(edit last_screen: LastScreen) {
   key_line("left/right other maps   up/down your colonies")
   if ui.is_pressed(:char('q')) { ui.quit() }
 
   // The list has taken the up and down arrows, but not the letters that stand for them.
   if pressed_direction() is some(direction) {
-    final.turn_page(direction.dx)
-    if Size.of(final.selected + direction.dy) is some(next) and next < final.blames.size {
-      final.select(next)
+    last_screen.turn_page(direction.dx)
+    if Size.of(last_screen.selected + direction.dy) is some(next)
+        and next < last_screen.blames.size {
+      last_screen.select(next)
     }
   }
 }

@@ -3,6 +3,7 @@ import colors { ColorSupport }
 import ./helpers/player { Player }
 import ./helpers/screen { invisible, key_on, words_on }
 import ./helpers/walks { long_walk }
+import ./last_screen { Page }
 
 test "a small window pauses the game" {
   var player = Player(size: each((79, 24), (80, 23)))
@@ -62,8 +63,8 @@ test "all that's written on any screen of a game can be seen, in few colors or m
     }
   }
 
-  for page in app.Page.all {
-    expect player.app.final?.page == page
+  for page in Page.all {
+    expect player.app.last_screen?.page == page
     expect invisible(player.frame_after("").runs().join([]), palette) == []
     _ = player.press("l")
   }

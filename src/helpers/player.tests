@@ -2,9 +2,10 @@
 import random
 import extra/term_ui as ui
 import extra/tui
-import ../app { App, Reveal }
+import ../app { App }
 import ../expedition { Expedition }
 import ../field_notes
+import ../last_screen { LastScreen }
 import ../verdict { Verdict }
 import ../view
 import ./screen { spot_named }
@@ -40,7 +41,7 @@ pub fn Player.finish(edit self, walk: Str) -> Text {
 // Sails, and then lands in the west and sails at once in each summer that's left.
 pub fn Player.retire(edit self) -> Text {
   _ = @press("\ry")
-  while @app.final is none { _ = @press("h\r\ry") }
+  while @app.last_screen is none { _ = @press("h\r\ry") }
   @press("")
 }
 
@@ -61,7 +62,7 @@ pub fn Player.play_at_random(edit self) {
   }
 }
 
-pub fn Player.last_screen(self) -> Reveal { @app.final else panic("the game is over") }
+pub fn Player.last_screen(self) -> LastScreen { @app.last_screen else panic("the game is over") }
 
 pub fn Player.verdict(self) -> Verdict { @last_screen().verdict }
 

@@ -116,15 +116,15 @@ test "what she's told, what she pulls and what it costs are as a model has them"
     winter.pass(edit model.island, winter.Weather { island_number, year }, seeds)
   }
 
-  final = player.last_screen()
-  outcome = final.verdict
+  last_screen = player.last_screen()
+  outcome = last_screen.verdict
   wild = model.pulled.count(colony => model.owner(colony) == "wild")
   expect outcome.island == model.island and 1 < wild < model.pulled.size
   score = outcome.wild_records() + 5 * outcome.wild_species() - 2 * outcome.her_plants() - 3 * wild
   var words = words_on(player.press(""))
   expect words.contains(" {wild} wild plants pulled {-3 * wild} ")
     and words.contains(" Score {score} ")
-  for blame in final.blames {
+  for blame in last_screen.blames {
     pulled = model.pulled.count(colony => colony == blame.colony)
     expect words.contains("You pulled") == (pulled > 0)
     expect pulled == 0 or words.contains("You pulled {pulled} plant")

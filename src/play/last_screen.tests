@@ -59,11 +59,11 @@ test "the keys of a summer change nothing on the last screen" {
 test "the final map marks each plant that she caused, and no other" {
   var player = Player(each(0..6))
   screen = player.finish(long_walk)
-  final = player.last_screen()
-  island = final.verdict.island
+  last_screen = player.last_screen()
+  island = last_screen.verdict.island
   expect screen.contains("The final map")
-    and screen.contains("{final.verdict.her_plants()} by boots")
-  expect screen.contains("You caused {final.verdict.blames.size} colonies")
+    and screen.contains("{last_screen.verdict.her_plants()} by boots")
+  expect screen.contains("You caused {last_screen.verdict.blames.size} colonies")
 
   for spot in 0..grid.spot_count {
     species = island.species_at(spot) else continue
@@ -220,8 +220,8 @@ test "each of her colonies can be chosen, and then just its plants are starred" 
   next_key = each("j", down)
   var chosen = List<Size>()
   for _ in 0..island.arrivals.count(seed => seed.carrier == :boots) {
-    final = player.last_screen()
-    colony = final.blames[final.selected].colony
+    last_screen = player.last_screen()
+    colony = last_screen.blames[last_screen.selected].colony
     founder = island.arrivals[colony]
     chosen.push_unique(colony)
 

@@ -29,7 +29,7 @@ test "under any keys, nothing is cut off, and an entry is rewritten only under h
   keys = "h j k l hh jj kk ll h j k l c x p n ? \r y".split(' ').list()
   var keys_after_the_end = 0
   while keys_after_the_end < 30 {
-    if player.app.final is not none { keys_after_the_end += 1 }
+    if player.app.last_screen is not none { keys_after_the_end += 1 }
     for key in keys[rng.below(keys.size)].chars {
       before = copy player.app.trip.notebook
       expect not player.press("{key}").contains("…")
@@ -62,7 +62,7 @@ test "the screen keeps what she saw at each spot, through every winter" {
     }
 
     var screen = player.press("\ry")
-    if player.app.final is not none { screen = player.press("h") }  // the notebook's page
+    if player.app.last_screen is not none { screen = player.press("h") }  // the notebook's page
     for spot, sighting in sightings {
       line = field_notes.entry_line(player.app.trip, spot)
       if sighting.line.cut_text("bare. ") is (noted, some(advice)) {

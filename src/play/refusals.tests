@@ -131,7 +131,7 @@ test "whatever she tries in a summer's last hour, she's sent to the boat only wi
   var refusals = Set<(Text, Int, Int)>()
   for island_number in 0..6 {
     var game = App.new(island_number), rng = random.new(island_number)
-    while game.final is none {
+    while game.last_screen is none {
       game.side = Direction.all[rng.below(4)]
       game.land()
       for _ in 0..100 {
