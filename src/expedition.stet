@@ -19,6 +19,11 @@ pub const first_year = 2
 pub const last_year = 9
 pub const final_map_year = 12
 
+// The calendar year of the eruption.
+const eruption = 1963
+
+pub fn calendar(year: Int) -> Int { eruption + year }
+
 pub const days_per_summer = 3
 pub const minutes_per_day = 8 * 60
 pub const minutes_per_summer = days_per_summer * minutes_per_day

@@ -1,9 +1,8 @@
 // The writing around the map: her time, slides and boots, the field guide and notebook entries.
 import extra/term_ui as ui
 import extra/tui { Run, Style }
-import ./app { calendar }
 import ./chart { Tile }
-import ./expedition { Expedition, Minutes, minutes_per_day, minutes_per_summer }
+import ./expedition { Expedition, Minutes, calendar, minutes_per_day, minutes_per_summer }
 import ./grid { Spot }
 import ./notebook { Entry }
 import ./species { Species }

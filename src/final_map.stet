@@ -1,9 +1,8 @@
 // The last screen, which reveals what grew and which colonies she caused.
 import extra/term_ui as ui
 import extra/tui { Frame, Run, Style }
-import ./app { calendar }
 import ./chart { Tile }
-import ./expedition { Expedition }
+import ./expedition { Expedition, calendar }
 import ./field_notes { heading, muted, swatch }
 import ./grid
 import ./island { Island }

@@ -1,9 +1,9 @@
 // What the screen shows, and what each key does.
 import extra/term_ui as ui
 import extra/tui { Key, Style }
-import ./app { App, calendar }
+import ./app { App }
 import ./chart
-import ./expedition { Minutes }
+import ./expedition { Minutes, calendar }
 import ./field_notes
 import ./final_map
 import ./grid { Direction }

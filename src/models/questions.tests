@@ -1,5 +1,5 @@
 // A model of the questions, from the game's written rules alone. Keep it independent of the code.
-import ../app { calendar }
+import ../expedition { calendar }
 import ../helpers/player { Player, looks_the_same }
 import ../helpers/walks { escape }
 

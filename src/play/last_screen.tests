@@ -1,6 +1,6 @@
 // The last screen: its three maps, with their keys and counts, her colonies and the score sheet.
-import ../app { calendar }
 import ../chart
+import ../expedition { calendar }
 import ../grid { Spot }
 import ../helpers/player { Player }
 import ../helpers/screen { cell_at, cells_named, info_on, key_on, spot_named, words_on }

@@ -1,6 +1,6 @@
 // The questions about sailing, pulling and quitting, in a window of any size.
 import random
-import ../app { calendar }
+import ../expedition { calendar }
 import ../grid
 import ../helpers/player { Player }
 import ../helpers/screen { cell_at, info_on, spot_named, words_on }
