@@ -4,8 +4,10 @@ import ./grid { Direction, Spot }
 import ./last_screen { LastScreen }
 import ./messages
 
+pub type Question = sail | pull | quit
+
 // What the keys do at present. While she's `reading` the notebook, they move a cursor.
-pub type Mode = playing | reading(Spot) | helping | asking_to_sail | asking_to_pull | asking_to_quit
+pub type Mode = playing | reading(Spot) | helping | asking(Question)
 
 // `side` is the side of the island where the boat is.
 pub data App {
@@ -56,7 +58,7 @@ pub fn App.pull_or_ask(edit self) {
   claim if App.pull never called { identical(@trip, old @trip) }
 
   here = @trip.spot_to_pull() catch refusal { return @refuse(refusal) }
-  if @trip.notebook.origin_at(here) == :yours { @pull() } else { @mode = :asking_to_pull }
+  if @trip.notebook.origin_at(here) == :yours { @pull() } else { @mode = :asking(:pull) }
 }
 
 pub fn App.pull(edit self) {

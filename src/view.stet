@@ -3,12 +3,13 @@ import extra/term_ui as ui
 import extra/tui { Key, Style }
 import ./app { App }
 import ./chart
-import ./expedition { Minutes, calendar }
+import ./expedition { calendar }
 import ./field_notes
 import ./final_map
 import ./grid { Direction }
 import ./help
 import ./last_screen { LastScreen }
+import ./questions
 
 const screen_columns = 80
 const screen_rows = 24
@@ -30,7 +31,7 @@ pub fn show(edit app: App) {
 fn window(edit app: App, columns: Size, rows: Size) {
   // A summer ends only at a yes to the sailing question, in a window that's large enough.
   claim before App.sail_home(_) {
-    old app.mode is :asking_to_sail
+    old app.mode is :asking(:sail)
       and ui.is_pressed(key: :char('y')) returned true
       and columns >= 80
       and rows >= 24
@@ -39,7 +40,7 @@ fn window(edit app: App, columns: Size, rows: Size) {
   // Before the final map, the game ends only at a yes to the question about quitting.
   claim before ui.quit() {
     old app.last_screen is not none
-      or (old app.mode is :asking_to_quit and ui.is_pressed(key: :char('y')) returned true)
+      or (old app.mode is :asking(:quit) and ui.is_pressed(key: :char('y')) returned true)
   }
 
   // A plant is pulled only at a yes to that question, or at a p if she knows it as hers.
@@ -47,7 +48,7 @@ fn window(edit app: App, columns: Size, rows: Size) {
     is_hers = puller.trip.place is :ashore(here) and puller.trip.notebook.origin_at(here) == :yours
     columns >= 80
       and rows >= 24
-      and if old app.mode is :asking_to_pull {
+      and if old app.mode is :asking(:pull) {
         ui.is_pressed(key: :char('y')) returned true
       } else {
         is_hers and ui.is_pressed(key: :char('p')) returned true
@@ -62,36 +63,34 @@ fn window(edit app: App, columns: Size, rows: Size) {
 
   // While a question is up, nothing but the sailing or pulling that it asks about changes the
   // expedition.
-  claim if old app.mode is :asking_to_sail | :asking_to_quit and App.sail_home never called {
+  claim if old app.mode is :asking(:sail | :quit) and App.sail_home never called {
     identical(app.trip, old app.trip)
   }
 
-  claim if old app.mode is :asking_to_pull and App.pull never called {
+  claim if old app.mode is :asking(:pull) and App.pull never called {
     identical(app.trip, old app.trip)
   }
 
+  // This is read first, so that q goes by the screen that she pressed it on.
+  is_over = app.last_screen is not none
   if columns < screen_columns or rows < screen_rows {
     small_window(edit app)
   } else {
     margins = ((columns - screen_columns) / 2, (rows - screen_rows) / 2)
     ui.column(height: :fill, padding: margins, style: page_style, () => page(edit app))
   }
+
+  questions.quit_key(edit app, is_over)
 }
 
 // The game is paused. She can still quit, even if there's no room to show any of this.
 fn small_window(edit app: App) {
-  if app.mode is :asking_to_quit {
-    ui.text("Quit? This survey will be lost. Press y for yes or n for no.")
-    if is_answered_yes(edit app) { ui.quit() }
+  if app.mode is :asking(:quit) {
+    questions.ask_in_text(edit app, :quit)
   } else {
     ui.text(
       "The island needs {screen_columns} columns and {screen_rows} rows. Enlarge the window, or press q to quit."
     )
-    if app.last_screen is none {
-      quit_key(edit app)
-    } else if ui.is_pressed(:char('q')) {
-      ui.quit()
-    }
   }
 }
 
@@ -107,19 +106,8 @@ fn page(edit app: App) {
     :playing => playing_keys(edit app)
     :reading(_) => reading_keys(edit app)
     :helping => help_keys(edit app)
-    :asking_to_sail => {
-      (question, warning) = sailing_question(app.trip.minutes_left)
-      if is_confirmed(edit app, question, warning) { app.sail_home() }
-    }
-    :asking_to_pull => {
-      is_wild = app.trip.notebook.origin_at(app.focus()) == :wild
-      warning = if is_wild { "It's wild." } else { "It may be wild." }
-      if is_confirmed(edit app, "Pull it up?", warning) { app.pull() }
-    }
-    :asking_to_quit => if is_confirmed(edit app, "Quit?", "This survey will be lost.") { ui.quit() }
+    :asking(question) => questions.ask_in_dialog(edit app, question)
   }
-
-  quit_key(edit app)
 }
 
 fn title_bar(app: App) {
@@ -147,16 +135,17 @@ fn survey(app: App) {
 
 fn playing_keys(edit app: App) {
   if app.trip.place is :on_boat {
-    key_line("arrows choose a shore   Enter land   n notebook   ? help")
+    key_line("arrows choose a shore   Enter land   n notebook   ? help   q quit")
     if pressed_direction() is some(side) { app.side = side }
     if ui.is_pressed(:enter) { app.land() }
   } else {
-    key_line("arrows walk  x examine  p pull  c clean  n notebook  Enter sail  ? help", gap: "  ")
+    // This line only fits in 80 columns with its keys closer together than the others have them.
+    key_line("arrows walk  x examine  p pull  c clean  n notebook  Enter sail  ? help  q quit")
     if pressed_direction() is some(direction) { app.walk(direction) }
     if ui.is_pressed(:char('c')) { app.clean_boots() }
     if ui.is_pressed(:char('x')) { app.examine() }
     if ui.is_pressed(:char('p')) { app.pull_or_ask() }
-    if ui.is_pressed(:enter) { app.mode = :asking_to_sail }
+    if ui.is_pressed(:enter) { app.mode = :asking(:sail) }
   }
 
   if ui.is_pressed(:char('n')) { app.mode = :reading(app.focus()) }
@@ -164,13 +153,13 @@ fn playing_keys(edit app: App) {
 }
 
 fn reading_keys(edit app: App) {
-  key_line("arrows read another spot   n close the notebook")
+  key_line("arrows read another spot   n close the notebook   q quit")
   if pressed_direction() is some(direction) { app.move_cursor(direction) }
   close_on(edit app, 'n')
 }
 
 fn help_keys(edit app: App) {
-  key_line("Enter back   (h j k l and w a s d also work as arrows)")
+  key_line("Enter back   (h j k l and w a s d also work as arrows)   q quit")
   close_on(edit app, '?')
 }
 
@@ -182,8 +171,7 @@ fn close_on(edit app: App, key: Char) {
 }
 
 fn last_screen_keys(edit last_screen: LastScreen) {
-  key_line("left/right other maps   up/down your colonies")
-  if ui.is_pressed(:char('q')) { ui.quit() }
+  key_line("left/right other maps   up/down your colonies   q quit")
 
   // The list has taken the up and down arrows, but not the letters that stand for them.
   if pressed_direction() is some(direction) {
@@ -193,10 +181,6 @@ fn last_screen_keys(edit last_screen: LastScreen) {
       last_screen.select(next)
     }
   }
-}
-
-fn quit_key(edit app: App) {
-  if ui.is_pressed(:char('q')) { app.mode = :asking_to_quit }
 }
 
 fn pressed_direction() -> Direction? {
@@ -209,30 +193,6 @@ fn pressed_direction() -> Direction? {
   none
 }
 
-fn key_line(keys: Str, gap: Str = "   ") {
-  ui.label(" {keys}{gap}q quit", style: Style { background: :numbered(237) })
-}
-
-table sailing_question(minutes_left: Minutes) -> (Str, Str) {
-  60.. => ("Sail home early?", "There's still time this summer.")
-  else => ("Sail home?", "The summer is as good as over.")
-}
-
-fn is_confirmed(edit app: App, question: Str, warning: Str) -> Bool {
-  var is_yes = false
-  ui.dialog("confirm", question, width: :fixed(40), () => {
-    ui.label(warning)
-    is_yes = is_answered_yes(edit app)
-    quit_key(edit app)  // While a dialog is open, the page's keys don't work.
-    ui.key_help()
-  })
-
-  is_yes
-}
-
-// Only y confirms, so that a key that's held down can't. A no withdraws the question.
-fn is_answered_yes(edit app: App) -> Bool {
-  is_yes = ui.is_pressed(:char('y'), help: "yes")
-  if ui.is_pressed(:char('n'), help: "no") or ui.is_pressed(:escape) { app.mode = :playing }
-  is_yes
+fn key_line(keys: Str) {
+  ui.label(" {keys}", style: Style { background: :numbered(237) })
 }
