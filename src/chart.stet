@@ -1,10 +1,10 @@
 // Draws the island, with two columns for each spot. Every kind of spot has its own characters, so
-// the map can be read without color. A terminal with 16 colors gets the nearest that it has, so a
-// mark and its background have to be far enough apart to stay different there.
+// the map can be read without color.
 import extra/tui { Color, Frame, Style }
 import ./expedition { Expedition }
 import ./grid { Direction, Spot }
 import ./island { Colony, Island }
+import ./palette
 import ./species { Species }
 import ./terrain { Ground }
 import ./verdict { Verdict }
@@ -13,47 +13,43 @@ pub const columns = 2 * grid.width
 
 pub data Tile { text: Text, style: Style }
 
-const ink: Color = :numbered(16)
-const marker = Style { color: ink, background: :numbered(226), bold: true }
+const marker = Style { color: palette.black, background: palette.yellow, bold: true }
 
 // The ground's mark, the color of that mark, and the color behind it.
-table ground_look(ground: Ground) -> (Str, u8, u8) {
-  :sea    => (" ", 25, 17)
-  :sand   => (".", 186, 101)
-  :ash    => (",", 248, 239)
-  :lava   => ("#", 240, 235)
-  :crater => ("^", 167, 52)
-  :ledges => ("=", 146, 60)
+table ground_look(ground: Ground) -> (Str, Color, Color) {
+  :sea    => (" ", palette.deep_blue, palette.navy)
+  :sand   => (".", palette.khaki, palette.olive)
+  :ash    => (",", palette.light_gray, palette.ash_gray)
+  :lava   => ("#", palette.stone_gray, palette.charcoal)
+  :crater => ("^", palette.brick_red, palette.maroon)
+  :ledges => ("=", palette.lavender, palette.slate_purple)
 }
 
-table species_color(species: Species) -> u8 {
-  :sea_rocket   => 183
-  :sandwort     => 149
-  :lyme_grass   => 116
-  :moss         => 78
-  :cottongrass  => 194
-  :willow       => 179
-  :scurvy_grass => 153
-  :meadow_grass => 82
-  :plantain     => 216
+table species_color(species: Species) -> Color {
+  :sea_rocket   => palette.lilac
+  :sandwort     => palette.yellow_green
+  :lyme_grass   => palette.aqua
+  :moss         => palette.sea_green
+  :cottongrass  => palette.mint
+  :willow       => palette.ocher
+  :scurvy_grass => palette.pale_blue
+  :meadow_grass => palette.bright_green
+  :plantain     => palette.peach
 }
 
 pub fn ground_tile(ground: Ground) -> Tile {
   (mark, color, background) = ground_look(ground)
-  Tile {
-    text: "{mark} ",
-    style: Style { color: :numbered(color), background: :numbered(background) },
-  }
+  Tile { text: "{mark} ", style: Style { color, background } }
 }
 
 pub fn plant_tile(species: Species) -> Tile {
-  style = Style { color: ink, background: :numbered(species_color(species)) }
+  style = Style { color: palette.black, background: species_color(species) }
   Tile { text: "{species.letter} ", style }
 }
 
 // A plant in the background: one from an earlier summer, or a wild one on the final map.
 pub fn faded_tile(species: Species) -> Tile {
-  style = Style { color: :numbered(species_color(species)), background: :numbered(22) }
+  style = Style { color: species_color(species), background: palette.dark_green }
   Tile { text: "{species.letter.lower_ascii()} ", style }
 }
 
@@ -61,10 +57,7 @@ pub fn faded_tile(species: Species) -> Tile {
 pub fn Tile.noted_as_hers(self) -> Tile { Tile { ..self, text: "{@text[..1]}!" } }
 
 pub fn glimpse_tile(ground: Ground) -> Tile {
-  Tile {
-    text: "? ",
-    style: Style { ..ground_tile(ground).style, color: :numbered(118), bold: true },
-  }
+  Tile { text: "? ", style: Style { ..ground_tile(ground).style, color: palette.lime, bold: true } }
 }
 
 pub fn blamed_tile(species: Species, is_selected: Bool) -> Tile {
@@ -73,20 +66,20 @@ pub fn blamed_tile(species: Species, is_selected: Bool) -> Tile {
   } else {
     Tile {
       text: "{species.letter}!",
-      style: Style { color: :numbered(231), background: :numbered(160) },
+      style: Style { color: palette.white, background: palette.red },
     }
   }
 }
 
 pub fn founding_tile() -> Tile {
-  Tile { text: "()", style: Style { color: ink, background: :numbered(208), bold: true } }
+  Tile { text: "()", style: Style { color: palette.black, background: palette.orange, bold: true } }
 }
 
 // What would grow on a spot that she has changed. It would be wild, so it never has a `!`.
 pub fn changed_tile(species: Species?) -> Tile {
   Tile {
     text: if species is some(wild) { "{wild.letter}+" } else { "--" },
-    style: Style { color: ink, background: :numbered(81) },
+    style: Style { color: palette.black, background: palette.sky_blue },
   }
 }
 
@@ -126,7 +119,7 @@ fn noted_tile(trip: Expedition, spot: Spot) -> Tile {
     text: "{bare.text[..1]}{entry.soil}",
     style: Style {
       ..bare.style,
-      color: :numbered(if is_fresh { 231 } else { 249 }),
+      color: if is_fresh { palette.white } else { palette.silver },
       bold: is_fresh,
     },
   }
@@ -154,7 +147,7 @@ pub fn draw_survey(edit frame: Frame, trip: Expedition, side: Direction) {
 }
 
 pub fn draw_cursor(edit frame: Frame, trip: Expedition, spot: Spot) {
-  style = Style { color: ink, background: :numbered(231), bold: true }
+  style = Style { color: palette.black, background: palette.white, bold: true }
   put(edit frame, spot, Tile { text: "{noted_tile(trip, spot).text[..1]}<", style })
 }
 

@@ -5,15 +5,16 @@ import ./chart { Tile }
 import ./expedition { Expedition, Minutes, calendar, minutes_per_day, minutes_per_summer }
 import ./grid { Spot }
 import ./notebook { Entry }
+import ./palette
 import ./species { Species }
 import ./terrain { Ground }
 
 const first_hour = 9
 
-pub const heading = Style { bold: true, color: :numbered(230) }
-pub const muted = Style { color: :numbered(245) }
-pub const narration = Style { color: :numbered(229) }
-const warning = Style { bold: true, color: :numbered(214) }
+pub const heading = Style { bold: true, color: palette.cream }
+pub const muted = Style { color: palette.mid_gray }
+pub const narration = Style { color: palette.pale_yellow }
+const warning = Style { bold: true, color: palette.amber }
 
 pub fn swatch(tile: Tile) -> Run { Run { text: tile.text, style: tile.style } }
 
@@ -27,7 +28,7 @@ pub fn sidebar(trip: Expedition) {
   ui.progress_bar(
     trip.minutes_left,
     minutes_per_summer,
-    style: Style { color: :numbered(109) },
+    style: Style { color: palette.gray_blue },
     width: :fixed(26),
   )
   species_found = Species.all.count(species => trip.has_recorded(species))
@@ -35,7 +36,7 @@ pub fn sidebar(trip: Expedition) {
   ui.label("")
 
   if trip.boots.suspects.is_empty() {
-    ui.label("Your boots are clean", style: Style { color: :numbered(114) })
+    ui.label("Your boots are clean", style: Style { color: palette.soft_green })
   } else {
     ui.label("Your boots may carry", style: warning)
   }

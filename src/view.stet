@@ -9,12 +9,13 @@ import ./final_map
 import ./grid { Direction }
 import ./help
 import ./last_screen { LastScreen }
+import ./palette
 import ./questions
 
 const screen_columns = 80
 const screen_rows = 24
 
-const page_style = Style { color: :numbered(252), background: :numbered(233) }
+const page_style = Style { color: palette.off_white, background: palette.near_black }
 
 table keys_for(direction: Direction) -> [Key; 3] {
   :north => [:up, :char('k'), :char('w')]
@@ -111,7 +112,7 @@ fn page(edit app: App) {
 }
 
 fn title_bar(app: App) {
-  ui.row(style: Style { color: :numbered(230), background: :numbered(237), bold: true }, () => {
+  ui.row(style: Style { color: palette.cream, background: palette.dark_gray, bold: true }, () => {
     ui.label(" Seeds on Your Boots")
     ui.spacer()
     ui.label("Island {app.trip.island_number}, {calendar(app.trip.year)} ")
@@ -194,5 +195,5 @@ fn pressed_direction() -> Direction? {
 }
 
 fn key_line(keys: Str) {
-  ui.label(" {keys}", style: Style { background: :numbered(237) })
+  ui.label(" {keys}", style: Style { background: palette.dark_gray })
 }
