@@ -1,13 +1,13 @@
 // The writing around the map: her time, slides and boots, the field guide and notebook entries.
 import extra/term_ui as ui
 import extra/tui { Run, Style }
-import ./chart { Tile }
 import ./expedition { Expedition, Minutes, calendar, minutes_per_day, minutes_per_summer }
 import ./grid { Spot }
 import ./notebook { Entry }
 import ./palette
 import ./species { Species }
 import ./terrain { Ground }
+import ./tiles { Tile }
 
 const first_hour = 9
 
@@ -16,7 +16,7 @@ pub const muted = Style { color: palette.mid_gray }
 pub const narration = Style { color: palette.pale_yellow }
 const warning = Style { bold: true, color: palette.amber }
 
-pub fn swatch(tile: Tile) -> Run { Run { text: tile.text, style: tile.style } }
+pub fn swatch(tile: Tile) -> Run { Run { text: tile.text(), style: tile.style } }
 
 pub fn sidebar(trip: Expedition) {
   summers = expedition.last_year - expedition.first_year + 1
@@ -42,7 +42,7 @@ pub fn sidebar(trip: Expedition) {
   }
 
   ui.styled_text(
-    trip.boots.suspects.map(species => swatch(chart.plant_tile(species))),
+    trip.boots.suspects.map(species => swatch(tiles.plant_tile(species))),
     wraps: false,
   )
   ui.label("")
@@ -74,15 +74,15 @@ fn field_guide(trip: Expedition) {
 
     needs = "{species.soil.0}-{species.soil.1}  {species.salt.0}-{species.salt.1}"
     text = " {species.title.pad_end(12)}  {needs}"
-    ui.styled_text([swatch(chart.plant_tile(species)), Run { text, style }], wraps: false)
+    ui.styled_text([swatch(tiles.plant_tile(species)), Run { text, style }], wraps: false)
   }
 }
 
 pub fn legend() {
-  var runs: List<Run> = [swatch(chart.glimpse_tile(:ash)), Run { text: " a plant", style: muted }]
+  var runs: List<Run> = [swatch(tiles.glimpse_tile(:ash)), Run { text: " a plant", style: muted }]
   for ground in Ground.all {
     minutes = expedition.minutes_to_enter(ground) else continue
-    runs.extend([Run { text: "  " }, swatch(chart.ground_tile(ground))])
+    runs.extend([Run { text: "  " }, swatch(tiles.ground_tile(ground))])
     runs.push(Run { text: " {ground.name} {minutes}m", style: muted })
   }
 

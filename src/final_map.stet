@@ -1,13 +1,14 @@
 // The last screen, which reveals what grew and which colonies she caused.
 import extra/term_ui as ui
 import extra/tui { Frame, Run, Style }
-import ./chart { Tile }
+import ./chart
 import ./expedition { Expedition, calendar }
 import ./field_notes { heading, muted, swatch }
 import ./grid
 import ./island { Island }
 import ./last_screen { LastScreen }
 import ./species { Carrier }
+import ./tiles { Tile }
 import ./verdict { Blame, Term, Verdict }
 
 // What a page has under its map. The `key` gives each mark's meaning, and a `remark` follows it.
@@ -24,10 +25,10 @@ pub fn show(trip: Expedition, edit last_screen: LastScreen) {
 fn blame_page(edit last_screen: LastScreen) {
   caption = Caption {
     key: [
-      (chart.faded_tile(:moss), "wild"),
-      (chart.blamed_tile(:moss, is_selected: false), "yours"),
-      (chart.blamed_tile(:moss, is_selected: true), "chosen colony"),
-      (chart.founding_tile(), "where its seed fell"),
+      (tiles.faded_tile(:moss), "wild"),
+      (tiles.blamed_tile(:moss, is_selected: false), "yours"),
+      (tiles.blamed_tile(:moss, is_selected: true), "chosen colony"),
+      (tiles.founding_tile(), "where its seed fell"),
     ],
     census: real_census(last_screen.verdict),
   }
@@ -44,9 +45,9 @@ fn untouched_page(edit last_screen: LastScreen) {
   changed = grid.spots_where(spot => last_screen.verdict.is_changed(spot)).size
   caption = Caption {
     key: [
-      (chart.faded_tile(:moss), "same"),
-      (chart.changed_tile(:moss), "would grow"),
-      (chart.changed_tile(none), "would be bare"),
+      (tiles.faded_tile(:moss), "same"),
+      (tiles.changed_tile(:moss), "would grow"),
+      (tiles.changed_tile(none), "would be bare"),
     ],
     remark: changed.with_noun("spot differs", "spots differ"),
     census: untouched_census(last_screen.verdict),
@@ -62,8 +63,8 @@ fn untouched_page(edit last_screen: LastScreen) {
 fn notebook_page(trip: Expedition, edit last_screen: LastScreen) {
   caption = Caption {
     key: [
-      (chart.faded_tile(:moss), "as you last saw it"),
-      (chart.faded_tile(:moss).noted_as_hers(), "noted as yours"),
+      (tiles.faded_tile(:moss), "as you last saw it"),
+      (tiles.faded_tile(:moss).noted_as_hers(), "noted as yours"),
     ],
     census: real_census(last_screen.verdict),
   }

@@ -54,8 +54,10 @@ pub fn spots_where(is_wanted: fn(Spot) -> Bool) -> List<Spot> {
   spots
 }
 
+pub fn column_letter(spot: Spot) -> Char { Char(u8(Int('A') + column(spot))) }
+
 // A spot's name on the map, such as C12.
-pub fn label(spot: Spot) -> Text { "{Char(u8(Int('A') + column(spot)))}{row(spot) + 1}" }
+pub fn label(spot: Spot) -> Text { "{column_letter(spot)}{row(spot) + 1}" }
 
 test "the map doesn't wrap around at its edges" {
   expect beside(0, :west) is none and beside(0, :north) is none

@@ -1,11 +1,11 @@
 // The last screen: its three maps, with their keys and counts, her colonies and the score sheet.
-import ../chart
 import ../expedition { calendar }
 import ../grid { Spot }
 import ../helpers/player { Player }
 import ../helpers/screen { cell_at, cells_named, info_on, key_on, spot_named, words_on }
 import ../helpers/walks { down, left, long_walk, to_her_plantain, to_sandwort_cleanly, up }
 import ../species { Carrier, Species }
+import ../tiles
 import ../winter
 
 fn has_letter(screen: Str, spot: Spot) -> Bool {
@@ -99,7 +99,7 @@ test "the second map shows the island without her, and marks where that differs"
     } else if species is some(growing) {
       "{growing.letter.lower_ascii()} "
     } else {
-      chart.ground_tile(wild.terrain.ground(spot)).text
+      tiles.ground_tile(wild.terrain.ground(spot)).text()
     }
 
     expect cell_at(screen, spot) == expected

@@ -1,12 +1,12 @@
 // What goes into the notebook, and how it reads.
 import random
-import ../chart
 import ../field_notes
 import ../grid { Spot }
 import ../helpers/player { Player }
 import ../helpers/screen { cell_at, cells_named, info_on, spot_named }
 import ../helpers/walks { any_arrow, pacing }
 import ../models/notes { Notes }
+import ../tiles
 import ../winter
 
 test "reading the notebook shows old entries, and changes nothing" {
@@ -77,7 +77,7 @@ test "the screen keeps what she saw at each spot, through every winter" {
         mark = if sighting.letter == "P" { "!" } else { " " }
         expect cell == "{sighting.letter.lower_ascii()}{mark}"
       } else if not (cell == "? " and player.app.trip.glimpses.has(spot)) {
-        expect cell[..1] == chart.ground_tile(player.app.trip.ground(spot)).text[..1]
+        expect cell[..1] == tiles.ground_tile(player.app.trip.ground(spot)).text()[..1]
         expect sighting.line.contains("soil {cell[1..]},")
       }
     }
