@@ -78,12 +78,12 @@ pub fn draw_blame(edit frame: Frame, island: Island, selected: Colony?) {
 }
 
 // The island as it would be if she had never come.
-pub fn draw_untouched(edit frame: Frame, outcome: Verdict) {
+pub fn draw_untouched(edit frame: Frame, verdict: Verdict) {
   for spot in 0..grid.spot_count {
-    tile = if outcome.is_changed(spot) {
-      tiles.changed_tile(outcome.untouched.species_at(spot))
+    tile = if verdict.is_changed(spot) {
+      tiles.changed_tile(verdict.untouched.species_at(spot))
     } else {
-      wild_tile(outcome.untouched, spot)
+      wild_tile(verdict.untouched, spot)
     }
 
     put(edit frame, spot, tile)

@@ -52,7 +52,7 @@ test "a plant that has taken the spot where her seed fell is only a capital if i
   spot = grid.spots_where(each => island.has_room_for(:moss, each))[0]
   hers = Seed { species: :moss, carrier: :boots, spot, year: 2 }
   island.arrive(hers)
-  island.wither(spot)
+  island.remove_plant(spot)
   (successor, expected) = each(
     (Seed { ..hers, species: :sea_rocket }, "()"),  // This one can't grow there.
     (Seed { ..hers, carrier: :wind }, "(m"),

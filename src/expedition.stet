@@ -60,7 +60,12 @@ pub type Refusal =
   | no_slide
 
 // How a spot compares with what the notebook had for it.
-pub type Finding = bare | gone(Species) | known(Species) | new_plant(Species) | new_species(Species)
+pub type Finding =
+  | bare
+  | gone(Species)
+  | already_recorded(Species)
+  | new_plant(Species)
+  | new_species(Species)
 
 pub type Expedition {
   pub readonly island_number: Int,
@@ -405,7 +410,7 @@ pub fn Expedition.pull(edit self) -> Species {
 
   @spend(minutes_to_pull)
   @pulled.push(colony)
-  @island.wither(here)
+  @island.remove_plant(here)
   @notebook.note(@island, here, @year, @examined)
   _ = @glimpses.swap_remove(here)
   @island.arrivals[colony].species
@@ -469,29 +474,29 @@ pub fn Expedition.sail_home(edit self) {
 // The truth comes out only once she has retired.
 pub fn Expedition.verdict(self) -> Verdict? {
   claim (result is not none) == (@place is :retired)
-  claim if result is some(outcome) {
-    outcome.island == @island
-      and outcome.untouched == winter.untouched(@island_number, @year)
-      and outcome.records == @records
-      and outcome.seeds_dropped == @dropped.size
-      and outcome.pulled == @pulled
+  claim if result is some(verdict) {
+    verdict.island == @island
+      and verdict.untouched == winter.untouched(@island_number, @year)
+      and verdict.records == @records
+      and verdict.seeds_dropped == @dropped.size
+      and verdict.pulled == @pulled
   }
 
   // She's never blamed for a seed that she didn't drop.
-  claim if result is some(outcome) {
-    every blame in outcome.blames { @dropped.has(blame.founder) }
+  claim if result is some(verdict) {
+    every blame in verdict.blames { @dropped.has(blame.founder) }
   }
 
   // With no colony of hers and no wild plant pulled, the screen can say that nothing changed.
-  claim if result is some(outcome)
-      and outcome.blames.is_empty()
-      and outcome.wild_pulls() returns count {
-    count > 0 or outcome.island == outcome.untouched
+  claim if result is some(verdict)
+      and verdict.blames.is_empty()
+      and verdict.wild_pulls() returns count {
+    count > 0 or verdict.island == verdict.untouched
   }
 
   // And she isn't blamed for anything if the island is just as it would have been.
-  claim if result is some(outcome) and outcome.island == outcome.untouched {
-    outcome.blames.is_empty()
+  claim if result is some(verdict) and verdict.island == verdict.untouched {
+    verdict.blames.is_empty()
   }
 
   if @place is not :retired { return none }
@@ -529,7 +534,7 @@ fn Expedition.finding_at(self, spot: Spot) -> Finding {
   match (@notebook.plant_at(spot), @island.species_at(spot)) {
     (none, none) => :bare
     (some(noted), none) => :gone(noted)
-    (noted, some(growing)) if noted == growing => :known(growing)
+    (noted, some(growing)) if noted == growing => :already_recorded(growing)
     (_, some(growing)) => if @has_recorded(growing) {
       :new_plant(growing)
     } else {

@@ -89,7 +89,7 @@ test "the notebook goes out of date, until she stands there again" {
   var trip = landed(1, :west)
   spot = trip.here()
   trip.sail_home()
-  trip.island.wither(spot)
+  trip.island.remove_plant(spot)
   trip.island.arrive(Seed { species: :sea_rocket, carrier: :waves, spot, year: 2 })
   _ = trip.land(:east)
   expect trip.notebook.entries[spot]?.year == 2 and trip.notebook.plant_at(spot) is none
@@ -101,10 +101,10 @@ test "the notebook goes out of date, until she stands there again" {
   // The same plant isn't a second record.
   records = trip.record_count()
   _ = trip.walk(:east)
-  expect trip.walk(:west) == :known(:sea_rocket) and trip.record_count() == records
+  expect trip.walk(:west) == :already_recorded(:sea_rocket) and trip.record_count() == records
 
   trip.sail_home()
-  trip.island.wither(spot)
+  trip.island.remove_plant(spot)
   expect trip.land(:west) == :gone(:sea_rocket) and trip.notebook.plant_at(spot) is none
 }
 
@@ -212,7 +212,7 @@ test "examining and pulling leave her boots, her seeds and her luck alone" {
 test "the winter after a pull is that of an island where the plant never stood" {
   var trip = on_wild_moss()
   var model = copy trip.island
-  model.wither(trip.here())
+  model.remove_plant(trip.here())
   _ = trip.pull()
   expect trip.island == model
 
@@ -240,15 +240,15 @@ test "passing a noted plant that has died doesn't make it a second record when i
   expect trip.walk(:north) == :new_species(:sandwort)
   spot = trip.here()
   trip.sail_home()
-  trip.island.wither(spot)
+  trip.island.remove_plant(spot)
   _ = trip.land(:east)
   expect trip.notebook.plant_at(spot) == :sandwort
 
   trip.sail_home()
-  trip.island.wither(spot)
+  trip.island.remove_plant(spot)
   trip.island.arrive(Seed { species: :sandwort, carrier: :waves, spot, year: 3 })
   _ = trip.land(:east)
-  expect trip.walk(:north) == :known(:sandwort) and trip.record_count() == 1
+  expect trip.walk(:north) == :already_recorded(:sandwort) and trip.record_count() == 1
 }
 
 // Compares the words of each entry for bare ground with the island as it really is.

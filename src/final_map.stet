@@ -37,7 +37,7 @@ fn blame_page(edit last_screen: LastScreen) {
   lay_out(
     edit last_screen,
     caption,
-    (edit frame, outcome) => chart.draw_blame(edit frame, outcome.island, chosen),
+    (edit frame, verdict) => chart.draw_blame(edit frame, verdict.island, chosen),
   )
 }
 
@@ -56,7 +56,7 @@ fn untouched_page(edit last_screen: LastScreen) {
   lay_out(
     edit last_screen,
     caption,
-    (edit frame, outcome) => chart.draw_untouched(edit frame, outcome),
+    (edit frame, verdict) => chart.draw_untouched(edit frame, verdict),
   )
 }
 
@@ -100,13 +100,13 @@ fn map_key(title: Str, caption: Caption) {
   ui.styled_text(runs, wraps: false)
 }
 
-fn real_census(outcome: Verdict) -> Text {
-  census(outcome.island, "plant lives", "plants live", Carrier.all)
+fn real_census(verdict: Verdict) -> Text {
+  census(verdict.island, "plant lives", "plants live", Carrier.all)
 }
 
 // Nothing would have come by boots, so they get no share.
-fn untouched_census(outcome: Verdict) -> Text {
-  census(outcome.untouched, "plant would live", "plants would live", [:waves, :wind, :birds])
+fn untouched_census(verdict: Verdict) -> Text {
+  census(verdict.untouched, "plant would live", "plants would live", [:waves, :wind, :birds])
 }
 
 fn census(island: Island, singular: Str, plural: Str, carriers: [Carrier]) -> Text {
@@ -118,11 +118,11 @@ fn plants_by(island: Island, carrier: Carrier) -> Size {
   island.plants.count(plant => plant is some(colony) and island.arrivals[colony].carrier == carrier)
 }
 
-fn score_sheet(outcome: Verdict) {
-  score = outcome.score()
-  ui.label(reputation(score, outcome.her_plants(), outcome.wild_pulls()), style: heading)
+fn score_sheet(verdict: Verdict) {
+  score = verdict.score()
+  ui.label(reputation(score, verdict.her_plants(), verdict.wild_pulls()), style: heading)
   for term in Term.all {
-    score_line(tally(term, outcome.count(term)), outcome.points(term))
+    score_line(tally(term, verdict.count(term)), verdict.points(term))
   }
 
   score_line("Score", score, heading)
@@ -169,22 +169,22 @@ fn colony_list(edit last_screen: LastScreen) {
 }
 
 fn story(last_screen: LastScreen) -> Text {
-  outcome = last_screen.verdict
-  seeds = outcome.seeds_dropped.with_noun("seed", "seeds")
+  verdict = last_screen.verdict
+  seeds = verdict.seeds_dropped.with_noun("seed", "seeds")
   if last_screen.blames.get(last_screen.selected) is some(blame) {
-    return "{colony_story(blame, outcome.pulled_from(blame.colony))} In all, you dropped {seeds}."
+    return "{colony_story(blame, verdict.pulled_from(blame.colony))} In all, you dropped {seeds}."
   }
 
-  sowing: Text = if outcome.seeds_dropped == 0 {
+  sowing: Text = if verdict.seeds_dropped == 0 {
     "Not one seed fell from your boots."
   } else {
     "You dropped {seeds}, and none took root."
   }
 
-  if outcome.wild_pulls() == 0 {
+  if verdict.wild_pulls() == 0 {
     "{sowing} The island is just as it would have been."
   } else {
-    "{sowing} But you pulled {outcome.wild_pulls().with_noun("wild plant", "wild plants")}."
+    "{sowing} But you pulled {verdict.wild_pulls().with_noun("wild plant", "wild plants")}."
   }
 }
 

@@ -13,9 +13,9 @@ fn survey_after(wild_pulls: Size) -> Verdict {
 }
 
 fn sheet_after(wild_pulls: Size) -> List<Text> {
-  outcome = survey_after(wild_pulls)
+  verdict = survey_after(wild_pulls)
   var session = ui.Session.new((80 - chart.columns - 1, grid.height))
-  frame = session.render((edit provider) => with ui.View = edit provider { score_sheet(outcome) })
+  frame = session.render((edit provider) => with ui.View = edit provider { score_sheet(verdict) })
   frame.text().lines().map(line => "{line.trim()}")
 }
 
@@ -46,8 +46,8 @@ test "the longest story fits in its two lines" {
 }
 
 test "a count of one plant is in the singular" {
-  outcome = survey_after(0)
-  expect real_census(outcome)
+  verdict = survey_after(0)
+  expect real_census(verdict)
     == "1 plant lives here: 0 by waves, 1 by wind, 0 by birds, 0 by boots."
-  expect untouched_census(outcome) == "1 plant would live here: 0 by waves, 1 by wind, 0 by birds."
+  expect untouched_census(verdict) == "1 plant would live here: 0 by waves, 1 by wind, 0 by birds."
 }

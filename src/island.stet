@@ -136,7 +136,7 @@ pub fn Island.enrich(edit self, spot: Spot) {
 }
 
 // A storm kills the plant, or she pulls it up.
-pub fn Island.wither(edit self, spot: Spot) {
+pub fn Island.remove_plant(edit self, spot: Spot) {
   claim @arrivals == old @arrivals and @soils == old @soils
   claim @plants == (old @plants).with_item_at(spot, none)
 

@@ -34,7 +34,7 @@ test "blame passes to a child, and outlives the parent" {
   carrier = each(Carrier.all)
   island.arrive(seed_of(:sandwort, spot, carrier))
   island.spread(spot, next)
-  island.wither(spot)
+  island.remove_plant(spot)
   expect island.species_at(next) == :sandwort and island.arrivals.size == 1
   expect island.is_her_doing(next) == (carrier == :boots) and not island.is_her_doing(spot)
 }

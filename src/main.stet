@@ -16,7 +16,7 @@ import ./winter
 claim never uses Island.arrive except [winter.pass]
 claim never uses Island.spread except [winter.pass]
 claim never uses Island.enrich except [winter.pass]
-claim never uses Island.wither except [winter.pass, Expedition.pull]
+claim never uses Island.remove_plant except [winter.pass, Expedition.pull]
 
 // There's no way to sail, pull or quit but those that view.window's claims cover.
 claim never uses Expedition.sail_home except [App.sail_home]

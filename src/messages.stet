@@ -15,7 +15,7 @@ pub fn found(finding: Finding) -> Text {
   match finding {
     :bare => ""
     :gone(species) => "The {species.title} that you noted here has gone."
-    :known(species) => "The {species.title} here is already in your notebook."
+    :already_recorded(species) => "The {species.title} here is already in your notebook."
     :new_plant(species) => "You kneel and record {species.title}."
     :new_species(species) =>
       "A first for the island: {species.title}! {arrival_guess(species.carrier)}"

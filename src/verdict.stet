@@ -1,4 +1,4 @@
-// The final map: which colonies the botanist caused, and what her survey was worth.
+// The verdict on an expedition: which colonies the botanist caused, and what her survey was worth.
 import ./grid { Spot }
 import ./island { Colony, Island, Seed }
 import ./species { Species }

@@ -10,7 +10,7 @@ test "her colonies count against her, and her records of them don't count" {
   thrived = Seed { ..died, spot: c }
   island.arrive(died)
   island.arrive(thrived)
-  island.wither(b)
+  island.remove_plant(b)
   island.spread(c, d)
 
   records: List<Record> = [

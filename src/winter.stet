@@ -42,12 +42,14 @@ fn chance_of_seed(carrier: Carrier, terrain: Terrain, spot: Spot, year: Int) -> 
   }
 }
 
-// Plantain never comes but by boots.
-pub spec fn is_wild(seed: Seed) -> Bool { seed.carrier != :boots and seed.species != :plantain }
+// The seed is wild, and it isn't plantain, which never comes but by boots.
+pub spec fn could_come_without_her(seed: Seed) -> Bool {
+  seed.carrier != :boots and seed.species != :plantain
+}
 
 // The seeds that waves, wind and birds bring in one year. Most fall where they can't grow.
 fn wild_seeds(terrain: Terrain, weather: Weather) -> List<Seed> {
-  claim every seed in result { is_wild(seed) }
+  claim every seed in result { could_come_without_her(seed) }
 
   var seeds = List<Seed>()
   for spot in 0..grid.spot_count {
@@ -122,8 +124,9 @@ pub spec fn rooted(island: Island, seeds: [Seed]) -> [Seed] {
 // The record has gained each dropped seed that could take root, once, and then only wild arrivals.
 pub spec fn has_sown(later: Island, earlier: Island, dropped: [Seed]) -> Bool {
   with_hers = earlier.arrivals + rooted(earlier, dropped)
-  with_hers.is_prefix_of(later.arrivals)
-    and every at in with_hers.size..later.arrivals.size { is_wild(later.arrivals[at]) }
+  with_hers.is_prefix_of(later.arrivals) and every at in with_hers.size..later.arrivals.size {
+    could_come_without_her(later.arrivals[at])
+  }
 }
 
 fn sow(edit island: Island, seeds: [Seed]) {
@@ -195,7 +198,7 @@ fn age(edit island: Island, grown: [Spot], weather: Weather) {
   for spot in grown {
     var rng = weather.dice(:weathering, spot)
     if happens(edit rng, enrich_chance) { island.enrich(spot) }
-    if happens(edit rng, storm_chance) { island.wither(spot) }
+    if happens(edit rng, storm_chance) { island.remove_plant(spot) }
     for neighbor in grid.neighbors(spot) {
       if happens(edit rng, litter_chance) and island.terrain.is_land(neighbor) {
         island.enrich(neighbor)
@@ -256,7 +259,7 @@ fn passed(take island: Island, weather: Weather, dropped: [Seed]) -> Island {
 
 // The island after this many years with nobody on it.
 pub fn untouched(island_number: Int, years: Size) -> Island {
-  claim every seed in result.arrivals { is_wild(seed) }
+  claim every seed in result.arrivals { could_come_without_her(seed) }
 
   if years == 0 { return Island.new(Terrain.new(island_number)) }
   year = years - 1

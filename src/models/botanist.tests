@@ -55,7 +55,7 @@ pub fn Botanist.check_act(edit self, edit player: Player, key: Str) {
     expect screen.contains("It's wild.") == (known == "wild")
     expect info_on(player.press("y")).contains(", bare.")
       and player.app.trip.minutes_left == minutes - 20
-    @island.wither(here)
+    @island.remove_plant(here)
     @pulled.push(colony)
   }
 }

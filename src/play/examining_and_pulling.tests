@@ -117,10 +117,10 @@ test "what she's told, what she pulls and what it costs are as a model has them"
   }
 
   last_screen = player.last_screen()
-  outcome = last_screen.verdict
+  verdict = last_screen.verdict
   wild = model.pulled.count(colony => model.owner(colony) == "wild")
-  expect outcome.island == model.island and 1 < wild < model.pulled.size
-  score = outcome.wild_records() + 5 * outcome.wild_species() - 2 * outcome.her_plants() - 3 * wild
+  expect verdict.island == model.island and 1 < wild < model.pulled.size
+  score = verdict.wild_records() + 5 * verdict.wild_species() - 2 * verdict.her_plants() - 3 * wild
   var words = words_on(player.press(""))
   expect words.contains(" {wild} wild plants pulled {-3 * wild} ")
     and words.contains(" Score {score} ")

@@ -129,14 +129,14 @@ test "after any game, no mark is both hers and wild, and the second map's key ex
   var player = Player(island_number)
   player.play_at_random()
   (final_screen, screen, notebook_screen) = (player.press(""), player.press("l"), player.press("l"))
-  outcome = player.verdict()
+  verdict = player.verdict()
 
   // Whether each mark is on a plant of hers, on whichever page. The notebook doesn't always say.
   var is_hers = Map<Text, Bool>(), differences = 0
-  for spot in grid.spots_where(spot => outcome.island.terrain.is_land(spot)) {
-    (real, wild) = (outcome.island.species_at(spot), outcome.untouched.species_at(spot))
+  for spot in grid.spots_where(spot => verdict.island.terrain.is_land(spot)) {
+    (real, wild) = (verdict.island.species_at(spot), verdict.untouched.species_at(spot))
     for (page, is_shown, hers) in [
-      (final_screen[..], real is not none, outcome.island.is_her_doing(spot)),
+      (final_screen[..], real is not none, verdict.island.is_her_doing(spot)),
       (screen[..], wild is not none, false),
       (notebook_screen[..], player.app.trip.notebook.origin_at(spot) == :yours, true),
     ] {
@@ -289,17 +289,17 @@ test "a colony that she pulled all of is listed, and costs nothing" {
 test "the last screen's numbers are those of the island and of her records" {
   var player = Player(each(0..6))
   words = words_on(player.finish(long_walk))
-  outcome = player.verdict()
-  founders = outcome.island.plants.filter_map(plant => outcome.island.arrivals[try plant])
+  verdict = player.verdict()
+  founders = verdict.island.plants.filter_map(plant => verdict.island.arrivals[try plant])
   shares = shares_of(founders.map(seed => seed.carrier), Carrier.all)
   expect words.contains("{founders.size} plants live here: {shares}.")
 
-  wild = outcome.records.filter(record => not record.is_her_doing)
+  wild = verdict.records.filter(record => not record.is_her_doing)
   species = Set.of(wild.map(record => record.species)).size
   hers = founders.count(seed => seed.carrier == :boots)
   expect words.contains(" {wild.size} wild records {wild.size} ")
   expect words.contains(" {species} wild species {5 * species} ")
-  expect words.contains(" {outcome.records.size - wild.size} struck out 0 ")
+  expect words.contains(" {verdict.records.size - wild.size} struck out 0 ")
   expect words.contains(" {hers.with_noun("plant", "plants")} of yours {-2 * hers} ")
   expect words.contains(" Score {wild.size + 5 * species - 2 * hers} ")
 }

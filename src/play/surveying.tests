@@ -125,9 +125,9 @@ test "the same keys give the same island, notebook and score as they always have
   )
   var player = Player(island_number)
   player.play_at_random()
-  outcome = player.verdict()
-  island = "{outcome.island.soils} {outcome.island.plants} {outcome.island.arrivals}"
+  verdict = player.verdict()
+  island = "{verdict.island.soils} {verdict.island.plants} {verdict.island.arrivals}"
   expect Int(crc.crc32(0, island)) == island_sum
   expect Int(crc.crc32(0, "{player.app.trip.notebook.entries}")) == notebook_sum
-  expect outcome.score() == score
+  expect verdict.score() == score
 }
