@@ -1,65 +1,155 @@
 # Seeds on Your Boots
 
-A game for the terminal. You're a botanist who lands on a newborn volcanic island for three days in each of eight summers, to record the plants that waves, wind and gulls have brought. To record a plant you have to stand on it, and then its seeds cling to your boots and drop farther along. Cleaning takes an hour that you could have spent walking. The final map shows which colonies you caused, and the island as it would have been without you.
+This is a game for the terminal. You're a botanist who lands on a newborn volcanic island for three days in each of eight summers. Your aim is to record as many as you can of the plants that waves, wind and gulls have brought, without spreading any yourself.
+
+To record a plant you have to stand on it, and then its seeds may cling to your boots and drop farther along. You also bring plantain, a weed from the harbor, every year. A seed takes root only on bare ground whose soil and salt suit it. Cleaning your boots takes an hour that you could have spent walking. At the end, you see which colonies you caused.
+
+## Build and play
 
     stet build
     tmp/main               # a random island
     tmp/main --island 3    # the same island each time
 
-It needs a terminal of at least 80 by 24, and looks best in 256 colors, but can be played in 16 or none. A game isn't saved.
+You need a terminal of at least 80 columns by 24 rows. The game looks best in 256 colors, but you can play it in 16 or none. A game isn't saved.
 
 | Key | What it does |
 |-|-|
-| arrows, `hjkl` or `wasd` | Choose a shore, or walk. On the final map, choose a colony or another map |
-| Enter | Land, or sail home, which always asks first |
-| `c` | Clean your boots |
-| `x` | Examine the plant underfoot, for 40 minutes and one of the summer's three slides |
-| `p` | Pull up the plant underfoot, in 20 minutes. It asks first, unless you know that the plant is yours |
-| `n` | Read the notebook at any spot |
-| `?` | Explain the map, the ground and the score |
-| `q` | Quit, which asks first until the final map |
-| `y` | Answer yes to a question. `n` or Esc withdraws it |
+| arrows, `hjkl` or `wasd` | Choose a shore, or walk. |
+| Enter | Land, or sail home, which always asks first. |
+| `c` | Clean your boots, in an hour. |
+| `x` | Examine the plant underfoot, to learn whether it's yours or wild. It takes 40 minutes and one of the summer's three slides. |
+| `p` | Pull up the plant underfoot, in 20 minutes. It asks first, unless you know that the plant is yours. |
+| `n` | Read the notebook at any spot. |
+| `?` | Show the help. |
+| `q` | Quit. It asks first, until the last screen. |
+| `y` | Answer yes to a question. `n` or Esc withdraws it. |
 
-Whenever you land or take a step, you also note the soil and salt of the bare land to your north, east, south and west, and the map shows its soil digit. That takes no time. A plant beside you stays a `?` until you stand on it. Looking only fills spots that have no entry, since an entry stays until you stand on its spot, so a plant that has died or been replaced still shows as you noted it. The soil may have got richer too, so an earlier summer's entry for bare ground says what it suited then, and what else richer soil would suit: "Suited M; if richer, L C W G P."
+### A short game
 
-Examining a plant tells you whether it's yours or wild, and how, when and where its colony arrived. From then on you know any plant of that colony when you stand on it, and you always know plantain as yours. A known plant's notebook entry ends in "yours" or "wild", and on the map one noted as yours has `!` after its letter. Pulling leaves the spot bare, and doesn't tell you whose the plant was.
+Run `tmp/main --island 3`. Press Enter to land in the west, and then the right arrow twice.
 
-You get 1 point for each wild plant that you record and 5 for each wild species, and lose 2 for each plant of your own on the final map and 3 for each wild plant that you pulled. Blame goes by descent: a plant is yours if it descends from a seed off your boots, even where the same species would have grown anyway. So you can lose points though "Had you never come" differs at no spot.
+```text
+ Seeds on Your Boots                                             Island 3, 1965
+A B C D E F G H I J K L M N O P Q R S T U V W X Y Z  Summer 1 of 8  3 slides
+2     ~             ~     . . . . .             ~    Day 1, 09:40   23h20 left
+3         ~           . . . . . . . . .              █████████████████████████░
+4           ~ . . . . , , , , , , , . . .            0 records, 0 species
+5         . . . . . . , , , , , , , , . .
+6       . . . , , , , , , , , , , , , , . .          Your boots may carry
+7     . , , , , , , , , , , , , , , , , . .     ~    P
+8     . , , , , , , , ^ ^ ^ ^ , , , , , , , ?
+9     .1,1,1, , , , ^ ^ # # ^ ^ , , , , , , ?   ~    Field guide     soil salt
+10    .1,1@ ,1, , , ^ ^ # # ^ ^ , , , , # #          R  sea rocket    1-2  2-3
+11    .1,1,1, , , , , ^ ^ ^ ^ # # # # # # #          S  sandwort      1-6  2-3
+12      . , # # # , # # # # # # # # # # #            L  lyme grass    2-9  1-3
+13      . , # # # # # # # # # # # = # #              M  moss          0-3  0-1
+14    ~   # # # # # # # # # # # # = = #         ~    C  cottongrass   1-6  0-1
+15            # # # # # # # # = = = = =   ~          W  willow        2-9  0-1
+16    ~           # # # # # = = = = =           ~    V  scurvy grass  2-9  2-3
+17        ~           # # = = = = =   ~              G  meadow grass  3-9  0-2
+18          ~             ~             ~            P  plantain      1-9  0-1
+?  a plant  .  sand 20m  ,  ash 20m  #  lava 40m  ^  crater 40m  =  ledges 40m
+F10, ash, 1965: soil 1, salt 1, bare. M C P could grow here.
 
-Without pulling, never cleaning scores about 55, and always cleaning about 105. To do better, use the field guide, and clean only before ground that suits what you may be carrying.
+
+ arrows walk  x examine  p pull  c clean  n notebook  Enter sail  ? help  q quit
+```
+
+You're the `@` at F10. Your boots may carry plantain, `P`, and the line for F10 says that it could grow here. You should have cleaned them on the beach. Press Enter and `y` to sail home. Next summer, press Enter to land and the right arrow twice, and the lines under the map say:
+
+```text
+F10, ash, 1966: soil 1, salt 1, plantain, yours.
+A first for the island: plantain! But that only grows where people walk...
+```
+
+You could pull it up with `p`, but leave it this time. Press Enter and `y` to sail. In each of the six summers that are left, press Enter, Enter and `y` to land and sail at once. The last screen shows what that one seed did.
+
+```text
+ Seeds on Your Boots                                             Island 3, 1975
+A B C D E F G H I J K L M N O P Q R S T U V W X Y Z  A pleasant holiday
+2     ~             ~     s s . . s             ~    2 wild records          2
+3         ~           s s s . s . . s s              1 wild species          5
+4           ~ . r . . s s , , , c , s s .            1 struck out            0
+5         s . r . . r , , m , , , c c . .            14 plants of yours    -28
+6       s s . , , , , , , m m , , , c , . .          0 wild plants pulled    0
+7     . s m , , c w w w m m , m , , , , . .     ~    Score                 -21
+8     . , P*P*, , w w ^ ^ m ^ m m , , , w , l
+9     . , P*P*P*P*, ^ ^ m m ^ ^ , c , w w s l   ~    You caused 1 colony
+10    . , (PP*P*P*P*m m # m ^ ^ , , m , s s          plantain     1965    14
+11    r , , , P*P*, m ^ ^ m ^ # # # # m # #
+12      r , # P*# , m # # m # g # # m # #
+13      . , # # # m m m # # m g # g # #
+14    ~   # # # # m # # c m # # m g g #         ~
+15            # # # # m m # w g g g = v   ~
+16    ~           # # # # # g g g g v           ~
+17        ~           # # v v v = v   ~
+18          ~             ~             ~
+The final map  m  wild  M! yours  M* chosen colony  () where its seed fell
+106 plants live here: 27 by waves, 47 by wind, 18 by birds, 14 by boots.
+In 1965 you carried a seed of plantain from the mainland to F10. Its colony now
+has 14 plants. In all, you dropped 4 seeds.
+ left/right other maps   up/down your colonies   q quit
+```
+
+## Reading the map
+
+The map is your notebook, so it shows what you last noted, which may no longer be true. Each spot is two characters wide. Moss stands for any species here, and the field guide beside the map has the other letters.
+
+| Mark | What it means |
+|-|-|
+| `@` and `\/` | These are you and your boat. |
+| `.` `,` `#` `^` `=` | These are sand, ash, lava, the crater rim and gull ledges. The line under the map gives the minutes for a step onto each. |
+| `,1` | You noted bare ground here, and the digit is its soil. |
+| `?` | You've glimpsed a plant here. Stand on it to record it. |
+| `M` or `m` | You noted moss here, this summer or in an earlier one. |
+| `M!` or `m!` | You noted it as yours. |
+
+Whenever you land or take a step, you also note any bare land to your north, east, south and west that has no entry yet. An entry then stays until you stand on its spot. Soil can get richer in the meantime, so an earlier summer's entry for bare ground reads like "Suited M; if richer, L C W G P."
+
+## Reading the last screen
+
+The last screen shows the island three winters after your last summer. The left and right arrows turn its three pages, and up and down choose one of your colonies. A colony is all the plants that descend from one seed that was carried to its spot.
+
+| Page | Mark | What it means |
+|-|-|-|
+| The final map | `m` | This plant is wild. |
+| | `M!` | This plant is yours. |
+| | `M*` | This plant is yours, and of the chosen colony. |
+| | `()` | The chosen colony's seed fell here, and the spot is now bare. |
+| | `(M` | Its seed fell here, and a plant of yours stands here now. |
+| | `(m` | Its seed fell here, and a wild plant stands here now. |
+| Had you never come | `m` | The same species would grow here without you. |
+| | `M+` | This species would grow here, but doesn't. |
+| | `--` | This spot would be bare, but has a plant. |
+| Your notebook | | This is the map as you left it. |
+
+You get 1 point for each wild plant that you recorded, and 5 for each wild species. Records of your own plants are struck out. You lose 2 points for each plant of yours on the final map, and 3 for each wild plant that you pulled. A plant is yours if it descends from a seed off your boots, even where the same species would have grown anyway.
+
+Without pulling, never cleaning scores about 55, and always cleaning about 105. To do better, clean only before ground that suits what you may be carrying.
 
 ## What's proved
-These hold for every island and every way of playing. They're about the game's state. What's drawn on the screen is only tested, and so is which key does what, except where a rule names the key.
 
-- **Where plants grow.** Every plant stands on land whose soil and salt suit its species. The land and its salt never change, and soil never gets poorer. Enriching a spot adds 1 to its soil, up to 9, and kills its plant if, and only if, that's too rich for it. Neither that nor a plant's death touches another spot. Only a winter or pulling changes the island.
-- **Descent.** Every plant belongs to one colony, which began with one recorded arrival. Arrivals are never changed or removed. After a winter, each plant was there already, has just arrived on that very spot, or was seeded by a plant beside it and shares its colony. A seed that waves, wind or gulls bring never takes a spot where a neighboring plant's seed fell and could grow. One off your boots can.
-- **Your seeds.** Ashore, you pick up seeds only from the plant that you step on, and lose them only by cleaning or by dropping them on the spot that you step onto. The game keeps track of each one that falls. When you sail, each of that summer's seeds that fell on free ground that suits it is recorded once as your arrival, unless an earlier one of yours took the spot. Nothing else is put down to you.
-- **Blame.** The verdict is on the island that you walked. The last screen's list has each of your colonies once, with its number of plants, and no wild colony. The living plants that count against you are exactly those of your colonies, and the records marked to be struck out are exactly those of your plants.
-- **Knowing a plant.** If the plant underfoot is plantain, or you've examined its colony, its entry says whose it is, and is never wrong. Otherwise the entry doesn't say. Plantain is always yours. Examining needs only an unknown plant underfoot, a slide and 40 minutes, and uses up the slide and the time. It gives that plant's own arrival, and you come to know that colony alone. Each summer starts with three slides.
-- **Pulling** needs only a plant underfoot and 20 minutes, and uses up that time. It removes that plant and your glimpse of it, and no other plant, and leaves the soil, your records and the record of arrivals as they were. It happens only at a `y` to its question, or at a `p` on a plant noted as yours, in a window of at least 80 by 24. Neither pulling nor examining touches your boots, the seeds that you've dropped or the dice for them, and a refusal of either changes nothing.
-- **The island without you.** Until a seed of yours takes root or you pull a plant, the island is exactly as it would have been with nobody on it. So if the verdict lists no colony and counts no wild plant pulled, the real island and the untouched one are the same.
-- **The notebook** starts empty. An entry changes only while you stand on its spot, and there it says what's really on the ground.
-- **Looking ahead.** While you're ashore, all bare land one step north, east, south or west of you has an entry. No other spot gains one, except the one where you stand. A new entry has this year and the real soil and salt, but one from an earlier summer is kept, and may no longer be true. Looking takes no time, adds no record or seed, and doesn't change the island.
-- **Old entries.** However old an entry is, its salt is still right and the real soil is at least as rich. This summer's entries have the real soil. The species that the game works out for an entry include every one that the spot's real soil and salt suit now. Putting those into words is only tested, and so is that there are none too many.
-- **Cleaning** leaves no seed on your boots, and no warning. You're warned of every species that they carry, and of each that you've trodden on since you cleaned them that summer. With no warning, a step drops nothing.
-- **Time.** You can always step onto walkable ground if you have the time. That all land is walkable is only tested. Landing is free, a step costs its ground's minutes and cleaning costs an hour. A refused step or cleaning changes nothing. You only get more time in a new year, and you retire when you sail home from the last summer.
-- **Sailing and quitting.** A summer ends only at a `y` to the sailing question, in a window of at least 80 by 24. Before the final map, the game quits only at a `y` to the question about quitting, apart from Ctrl-C or a signal. `q`, `n`, Esc and Enter ashore never change the time, the island, your boots or your notebook, and nor does asking whether to pull. While a question is up, only the sailing or pulling that it asks about can change those.
+`stet prove` proves these rules for every island and every way of playing. They're about the game's state, and not about what's drawn.
 
-The proofs are about calls that return, so they don't rule out a crash. They take the table of species as given, trust the terminal library for the key pressed and the window's size, and say nothing of how the dice fall.
+- Every plant stands on land whose soil and salt suit its species. Salt never changes, and soil never gets poorer.
+- Every plant descends from exactly one recorded arrival, and no arrival is ever changed or removed.
+- The colonies, plants and records that are put down to you are exactly those that descend from seeds off your boots.
+- Until a seed of yours takes root or you pull a plant, the island is just as it would have been without you.
+- You're warned of every species on your boots. Cleaning removes every seed, and with no warning, a step drops nothing.
+- A notebook entry is true when it's made, and changes only while you stand on its spot. All bare land beside you has one. However old it is, the species worked out from it include all that the spot's soil and salt suit now.
+- The entry underfoot says whose a plant is just when it's plantain or you've examined its colony, and it's never wrong.
+- Pulling removes only the plant underfoot. It needs a `y` to its question, or a `p` on a plant noted as yours.
+- Steps, cleaning, examining and pulling each cost their time, and a refused one changes nothing. You only get more time in a new year.
+- A summer ends only at a `y` to the sailing question. Before the last screen, the game quits only at a `y` to the question about quitting, or at Ctrl-C or a signal. Asking or withdrawing a question never changes your time, your boots, your notebook or the island.
+
+The proofs are about calls that return, so they don't rule out a crash. They take the table of species as given, and trust the terminal library for the keys and the window's size. Indexes and arithmetic that aren't proved safe are checked as the game runs.
 
 ## What's only tested
-- That the last voyage is followed by just three winters, each with its own year's weather. What's proved of a winter holds for each of them.
-- How often seeds cling, fall, spread and arrive, when storms strike, and which spots get richer. Waves and birds leave seeds only where they should, and a seed of yours changes nothing farther off than a step for each winter.
-- The shape of an island: all of it can be reached on foot, and salt falls off from the shore.
-- Which ground can be walked on, how many minutes each kind takes, and what you can glimpse.
-- That the same keys give the same island, notebook and score as in earlier versions, by a few games whose results are known.
-- How an entry reads and is drawn. Whole games are compared with a model of the notebook, entry by entry, and the species named for bare ground with the real soil and salt. An old entry's words are tried for every soil and salt.
-- Counting the plants that you pulled, wild or of each colony, adding up the score, and that thoughtful cleaning beats both extremes, which automatic players check.
-- Which keys bring up a question or withdraw it, that `y` does answer it, how it's worded, and that it stays up through a resize. Random keys and resizes are compared with a model of those rules.
-- What the screen says when you examine or pull a plant or are refused, and that pulling doesn't give away whose the plant was. Whole games of examining and pulling are compared with a model, entry by entry and mark by mark.
-- That a refusal for time gives the right minutes, and sends you to the boat only with none left.
-- That the last screen's counts of plants, and the key of "Had you never come", agree with their maps, and that no mark means "yours" on one page and a wild plant on another. These are read back from the screen after random games.
-- The other keys, and everything on the screen. Tests play whole games, and compare the notebook's map, the warning, the final maps and the score sheet with what happened. They also check that no mark on the map has two meanings, and that nothing is drawn in the color of its background, in 16 colors or 256.
 
-## What's checked as it runs
-Indexes and arithmetic that the compiler can't prove safe are checked, as are a few facts about the island's shape, such as that the boat has sea to lie in. None has failed in a test.
+`stet test --scripts` runs the tests, which cover the rest:
+
+- They check the island's shape, the minutes for each kind of ground, what you can glimpse, and how often seeds cling, fall, spread and arrive or storms strike.
+- They check that three winters follow the last summer, that pulled plants are counted and the score adds up, and that thoughtful cleaning beats both extremes.
+- They read back the screen's words, marks and counts, and check what each key does and that every mark can be seen in 16 colors.
+- They compare games with separate models of the notebook, of the questions, and of examining and pulling.
+- They check that the same keys give the same game as in earlier versions, and that the example above runs as shown.
